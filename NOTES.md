@@ -1,0 +1,15 @@
+# Notes
+
+## Open questions
+- **What sets the scale?** Temperatures can't: doubling every capacity and conductance gives the same curves. So the plate's capacity at 300 K is given and not fitted.
+- **Is a cold plate enough to start condensing?** SPEC.md only says "never before". Behind a slow link the mixing chamber can still be warm, so the prediction also waits for every lower stage to stay below 10 K.
+- **Does a backwards row spoil the whole log?** Here it does. A clock that was reset, or that wrapped at midnight, makes the later rows wrong too, so nothing is fitted.
+- **Can a fridge have more than 8 stages?** The temperature state has a fixed size, and a log with more is refused.
+
+## Rules that must always hold
+1. I'm never told to condense before the fitted pulse-tube plate stays below 4 K for the rest of the run.
+2. I'm never told to condense at or before a moment when my own log has the plate at 4 K or above.
+3. Every fitted capacity and conductance is positive.
+4. A timestamp is accepted only as hours, minutes and seconds, with minutes and seconds under 60, and means exactly that many seconds.
+5. A row whose time goes backwards is rejected, and the message names its line.
+6. If my fridge behaves like the chain, the fit finds its values. If it doesn't, the residuals show that.
