@@ -1,0 +1,71 @@
+fn complaint(text: Str) -> Text {
+  _ = parse(text) catch e { return "{e}" }
+  "accepted"
+}
+
+test "a log is read" {
+  log = parse("time,plate,mixing chamber\n0:00:00,295,296.5\n25:01:00,3.5,1e-2\n")
+  expect log.names == ["plate", "mixing chamber"]
+  expect log.rows
+    == [Row { time: 0, kelvin: [295.0, 296.5] }, Row { time: 90_060, kelvin: [3.5, 0.01] }]
+}
+
+test "a spreadsheet's export is read" {
+  log = parse("\u{feff}\"time\",\"plate, 4 K\"\r\n\r\n 0:01:00 , 295 ")
+  expect log.names == ["plate, 4 K"]
+  expect log.rows == [Row { time: 60, kelvin: [295.0] }]
+}
+
+test "a backwards row is named by its line, counting blank lines" {
+  expect complaint("t,a\n23:59:00,9\n\n00:00:00,8\n")
+    == "line 4: the time goes backwards, from 23:59:00 to 0:00:00"
+}
+
+test "a time may repeat" { expect parse("t,a\n0:01:00,9\n0:01:00,8\n").rows.size == 2 }
+
+test "the first backwards row is the one that's named" (rows: List<(u8, Bool)>) {
+  var text = "time,plate\n", line = 1, latest = 0, first_bad: Int? = none
+  for (hours, follows_blank) in rows {
+    if follows_blank {
+      text += "\n"
+      line += 1
+    }
+
+    text += "{hours}:00:00,5\n"
+    line += 1
+    if hours < latest and first_bad is none { first_bad = line }
+    latest = hours
+  }
+
+  if first_bad is some(bad) {
+    expect complaint(text).starts_with("line {bad}: the time goes backwards")
+  } else {
+    expect parse(text).rows.map(row => row.time / 3600) == rows.map(row => Int(row.0))
+  }
+}
+
+test "a bad header is refused" {
+  expect parse(each("", "\n", "0:00:00,295\n")) fails BadLine { line: 1, problem: :no_header }
+  expect parse("time\tplate\n") fails BadLine { line: 1, problem: :no_stages }
+  expect parse("t,a,b,c,d,e,f,g,h").names.size == 8
+  expect complaint("t,a,b,c,d,e,f,g,h,i") == "line 1: there are more than 8 stages"
+}
+
+test "a bad row is refused" {
+  expect complaint("t,a,b\n0:00:00,1\n") == "line 2: expected 2 temperatures, but found 1"
+  expect complaint("t,a,b\n0:00:00,1,2,3\n") == "line 2: expected 2 temperatures, but found 3"
+  expect complaint("t,a\n0:60:00,1\n")
+    == "line 2: the time 0:60:00 isn't hours:minutes:seconds, with minutes and seconds under 60"
+  expect parse("t,a\n0:00:00,\"1\n") fails BadLine { line: 2, problem: :not_csv(:unclosed_quote) }
+}
+
+test "a temperature is a finite number above 0" {
+  cell = each("", "0", "-3", "nan", "inf", "1e999", "1e-999", "4K")
+  expect parse("t,a\n0:00:00,{cell}\n") fails BadLine { line: 2, problem: :bad_temperature(_) }
+}
+
+test "damaged text is read or refused, and never panics" (position: u16, byte: u8) {
+  var bytes = copy "time,\"a\",b\r\n0:00:00,295,2.9e2\n\n1:01:00,280,290\n".bytes
+  bytes[Int(position) % bytes.size] = byte
+  _ = complaint(bytes.utf8_lossy())
+}
