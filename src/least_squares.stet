@@ -1,0 +1,141 @@
+// Nonlinear least squares by the Levenberg-Marquardt method, with a prior on each unknown.
+//
+// It minimizes `evidence * ln(mean square of the residuals) + sum of squared deviations from the
+// priors`. So the closer the model fits, the less the priors count, and an unknown that the data
+// says nothing about stays near its prior.
+
+// What's expected of an unknown before seeing the data: about `center`, give or take `spread`.
+pub data Prior { center: F64, spread: F64 }
+
+// The sums over the residuals that a Gauss-Newton step needs.
+pub type Sums {
+  count: F64 = 0.0,
+  squares: F64 = 0.0,
+  gradient: List<F64>,
+  curvature: List<List<F64>>,  // the lower triangle
+}
+
+pub fn Sums.new(unknowns: Size) -> Sums {
+  Sums {
+    gradient: List.filled(unknowns, 0.0),
+    curvature: List.filled_by(unknowns, i => List.filled(i + 1, 0.0)),
+  }
+}
+
+// `slopes` holds the residual's derivative with respect to each unknown.
+pub fn Sums.add(edit self, residual: F64, slopes: [F64]) {
+  require slopes.size == @gradient.size
+
+  @count += 1.0
+  @squares += residual * residual
+  for i, slope in slopes {
+    @gradient[i] += slope * residual
+    for j, edit cell in @curvature[i] { cell += slope * slopes[j] }
+  }
+}
+
+pub data Solution { values: List<F64>, has_converged: Bool }
+
+// A model's errors last for hours, so thousands of residuals are worth far fewer independent ones.
+const evidence = 100.0
+
+// This keeps the logarithm finite when the fit is perfect.
+const least_mean_square = 1e-10
+
+const max_iterations = 300
+const max_damping = 1e12
+const max_move = 1.0  // for one unknown in one step
+const negligible_gain = 1e-3
+
+// Searches from the priors' centers. `measure` returns none where the model can't be evaluated,
+// and so does this if that's so at the start.
+pub fn minimize(priors: [Prior], measure: fn([F64]) -> Sums?) -> Solution? {
+  start = priors.map(prior => prior.center)
+  var best = try Point.of(start, try measure(start), priors)
+  var damping = 1.0
+  for _ in 0..max_iterations {
+    trial = improved(best, damping, priors, measure)
+    if trial is some(better) {
+      // A heavily damped step is short, so its small gain doesn't show that the search is over.
+      is_done = best.cost - better.cost < negligible_gain and damping <= 1.0
+      best = better
+      if is_done { return Solution { values: best.values, has_converged: true } }
+      damping /= 4.0
+    } else {
+      damping *= 8.0
+      if damping > max_damping { return Solution { values: best.values, has_converged: true } }
+    }
+  }
+
+  Solution { values: best.values, has_converged: false }
+}
+
+// The cost at some values, with half its gradient and the lower triangle of half its curvature.
+type Point { values: List<F64>, cost: F64, gradient: List<F64>, curvature: List<List<F64>> }
+
+fn Point.of(values: [F64], sums: Sums, priors: [Prior]) -> Point? {
+  mean_square = sums.squares / sums.count + least_mean_square
+  weight = evidence / (mean_square * sums.count)
+  var cost = evidence * mean_square.ln()
+  var gradient = sums.gradient.map(slope => slope * weight)
+  var curvature = sums.curvature.map(row => row.map(cell => cell * weight))
+  for i, prior in priors {
+    deviation = (values[i] - prior.center) / prior.spread
+    cost += deviation * deviation
+    gradient[i] += deviation / prior.spread
+    curvature[i][i] += 1.0 / (prior.spread * prior.spread)
+  }
+
+  if not (cost.is_finite() and curvature.all(row => row.all(cell => cell.is_finite()))) {
+    return none
+  }
+
+  Point { values, cost, gradient, curvature }
+}
+
+// Returns where one step leads, if the cost is lower there.
+fn improved(from: Point, damping: F64, priors: [Prior], measure: fn([F64]) -> Sums?) -> Point? {
+  step = solve(try cholesky(from.curvature, damping), from.gradient)
+  if not step.all(move => move.abs() <= max_move) { return none }
+
+  values = List.filled_by(step.size, i => from.values[i] - step[i])
+  point = try Point.of(values, try measure(values), priors)
+  if point.cost < from.cost { point } else { none }
+}
+
+// Factors a symmetric matrix, with `damping` added to its diagonal. Both it and the factor are
+// lower triangles. Returns none if it isn't positive definite.
+fn cholesky(matrix: [List<F64>], damping: F64) -> List<List<F64>>? {
+  var factor = copy matrix
+  for i in 0..factor.size {
+    for j in 0..=i {
+      var rest = matrix[i][j]
+      for k in 0..j { rest -= factor[i][k] * factor[j][k] }
+      if j < i {
+        factor[i][j] = rest / factor[j][j]
+      } else if rest + damping > 0.0 {
+        factor[i][i] = (rest + damping).sqrt()
+      } else {
+        return none
+      }
+    }
+  }
+
+  factor
+}
+
+// Returns the x for which the factored matrix times x is `target`.
+fn solve(factor: [List<F64>], target: [F64]) -> List<F64> {
+  var x = copy target
+  for i in 0..x.size {
+    for k in 0..i { x[i] -= factor[i][k] * x[k] }
+    x[i] /= factor[i][i]
+  }
+
+  for i in reverse 0..x.size {
+    for k in i + 1..x.size { x[i] -= factor[k][i] * x[k] }
+    x[i] /= factor[i][i]
+  }
+
+  x
+}

@@ -1,0 +1,58 @@
+import random
+
+const vague = Prior { center: 0.0, spread: 10.0 }
+
+// Compares `a * exp(-b * t)` with `5 * exp(-0.7 * t)`. Any further unknowns have no effect.
+fn decay(values: [F64]) -> Sums {
+  var sums = Sums.new(values.size)
+  for step in 0..20 {
+    time = F64(step) / 4.0
+    fall = (-values[1] * time).exp()
+    var slopes = List.filled(values.size, 0.0)
+    slopes[0] = fall
+    slopes[1] = -time * values[0] * fall
+    sums.add(values[0] * fall - 5.0 * (-0.7 * time).exp(), slopes)
+  }
+
+  sums
+}
+
+test "exact data gives exact values, whatever the priors" {
+  solution = minimize([vague, vague], values => decay(values)) else panic("no solution")
+  expect solution.has_converged
+  expect solution.values[0].is_near(5.0, 1e-6) and solution.values[1].is_near(0.7, 1e-6)
+}
+
+test "an unknown with no effect stays at its prior" {
+  priors = [vague, vague, Prior { center: 2.0, spread: 1.0 }]
+  expect minimize(priors, values => decay(values))?.values[2] == 2.0
+}
+
+test "the search stays where the model can be evaluated" {
+  solution = minimize([vague, vague], values => if values[0] < 4.0 { decay(values) } else { none })
+    else panic("no solution")
+  expect 3.9 < solution.values[0] < 4.0
+}
+
+test "a start that can't be evaluated gives no solution" {
+  expect minimize([vague], _ => none) is none
+  expect minimize([vague, Prior { center: -1000.0, spread: 1.0 }], values => decay(values)) is none
+}
+
+test "a solved system gives back its target" (seed: u64) {
+  var rng = random.new(seed)
+  size = rng.between(1, 8)
+  var sums = Sums.new(size)
+  for _ in 0..5 {
+    sums.add(rng.normal(), List.filled_by(size, _ => rng.normal()))
+  }
+
+  x = solve(cholesky(sums.curvature, 0.5) else panic("not definite"), sums.gradient)
+  for i in 0..size {
+    var product = 0.5 * x[i]
+    for j in 0..size { product += sums.curvature[max(i, j)][min(i, j)] * x[j] }
+    expect product.is_near(sums.gradient[i], 1e-9)
+  }
+}
+
+expect cholesky([[1.0], [2.0, 1.0]], 0.0) is none
