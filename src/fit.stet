@@ -1,0 +1,128 @@
+// Fits a chain of stages to a log.
+//
+// The unknowns are the logarithms of the stages' values, so the search can't make one negative.
+import extra/dual { Dual }
+import ./chain { Stage }
+import ./least_squares { Prior, Sums }
+import ./log { Log, max_stages }
+
+pub type Fit {
+  pub readonly stages: List<Stage<F64>>,
+  pub readonly residuals: List<F64>,  // each stage's root mean square error, in K
+  pub readonly has_converged: Bool,
+}
+  claim every stage in @stages { stage.capacity > 0.0 and stage.conductance > 0.0 }
+
+pub table Problem | message: LogLine {
+  too_short       | "a fit needs rows at six or more different times"
+  no_cooling      | "the plate never gets colder than its first reading, so there's no cooldown to fit"
+  out_of_range    | "the temperatures or the plate's capacity are too extreme to simulate"
+}
+
+const values_per_stage = 5
+const max_unknowns = values_per_stage * max_stages
+
+type Number = Dual<F64, max_unknowns>
+
+// Temperatures only show the ratios of capacities and conductances, so `plate_capacity`, in J/K at
+// room temperature, sets their scale.
+pub fn to_log(log: Log, plate_capacity: F64) -> Fit {
+  if log.rows.chunks_by(row => row.time).size <= values_per_stage { fail Problem.too_short }
+  if log.rows.all(row => row.kelvin[0] >= log.rows[0].kelvin[0]) { fail Problem.no_cooling }
+
+  times = log.rows.map(row => Size(row.time - log.rows[0].time))
+  solution = least_squares.minimize(priors(log, plate_capacity), logs => measure(log, times, logs))
+    else fail Problem.out_of_range
+
+  stages = stages_of(solution.values.map(value => value.exp()))
+  if not stages.all(stage => stage.capacity > 0.0 and stage.conductance > 0.0) {
+    fail Problem.out_of_range  // An exponential has underflowed.
+  }
+
+  residuals = residuals_of(stages, log, times) catch _ { fail Problem.out_of_range }
+  Fit { stages, residuals, has_converged: solution.has_converged }
+}
+
+fn stages_of<T: Float>(values: [T]) -> List<Stage<T>> {
+  List.filled_by(values.size / values_per_stage, i => {
+    own = values[i * values_per_stage..]
+    Stage { capacity: own[0], knee: own[1], conductance: own[2], floor: own[3], start: own[4] }
+  })
+}
+
+const copper_knee = 65.0
+const usual_floor = 3.0
+
+// Returns the priors on the logarithms, in the order that `stages_of` reads them.
+fn priors(log: Log, plate_capacity: F64) -> List<Prior> {
+  var priors = List<Prior>()
+  for i, start in log.rows[0].kelvin {
+    capacity_behind_link = plate_capacity * F64(log.names.size - i)
+    priors.extend([
+      Prior { center: plate_capacity.ln(), spread: 2.0 },
+      Prior { center: copper_knee.ln(), spread: 1.0 },
+      Prior { center: (capacity_behind_link / rough_lag(log, i)).ln(), spread: 3.0 },
+      Prior { center: usual_floor.ln(), spread: 0.5 },
+      Prior { center: start.ln(), spread: 0.1 },
+    ])
+  }
+
+  priors
+}
+
+// Estimates how many seconds a stage trails the one above it, from the first half of its fall.
+// This only has to be near enough for the search to start from, even if the stage hardly moves.
+fn rough_lag(log: Log, stage: Size) -> F64 {
+  start = log.rows[0].kelvin[stage]
+  var area = 0.0, fall = 0.0
+  for i in 1..log.rows.size {
+    row = log.rows[i]
+    above = if stage == 0 { usual_floor } else { row.kelvin[stage - 1] }
+    area += (row.kelvin[stage] - above) * F64(row.time - log.rows[i - 1].time)
+    fall = start - row.kelvin[stage]
+    if fall > start / 2.0 { break }
+  }
+
+  max(area / max(fall, 0.1), 60.0)
+}
+
+// Temperatures are compared on this scale, where 1 K at room temperature counts about the same as
+// 0.15 K at 4 K. In kelvin the cold end would hardly count, and in logarithms a few rows of the
+// last steep fall would outweigh all the others.
+fn scaled<T: Float>(kelvin: T) -> T { (kelvin + 3.0).sqrt() }
+
+// Compares the chain with the log, and differentiates each residual by every unknown.
+fn measure(log: Log, times: [Size], logs: [F64]) -> Sums? {
+  var sums = Sums.new(logs.size)
+  chain.sample(stages_of(variables(logs)), times, (index, temperatures) => {
+    for i, logged in log.rows[index].kelvin {
+      residual = scaled(temperatures.kelvin[i]) - scaled(logged)
+      sums.add(residual.v, residual.d[..logs.size])
+    }
+  }) catch chain.Diverged(_) {
+    return none
+  }
+
+  sums
+}
+
+// Returns the value behind each logarithm. The first is the plate's capacity, which is given no
+// derivative, so that the search leaves it alone.
+fn variables(logs: [F64]) -> List<Number> {
+  List.filled_by(logs.size, i => {
+    var variable = Number(logs[i])
+    if i > 0 { variable.d[i] = 1.0 }
+    variable.exp()
+  })
+}
+
+fn residuals_of(stages: [Stage<F64>], log: Log, times: [Size]) -> List<F64> {
+  var squares = List.filled(stages.size, 0.0)
+  chain.sample(stages, times, (index, temperatures) => {
+    for i, logged in log.rows[index].kelvin {
+      squares[i] += (temperatures.kelvin[i] - logged).powi(2)
+    }
+  })
+
+  squares.map(sum => (sum / F64(times.size)).sqrt())
+}

@@ -1,0 +1,95 @@
+import random
+import ./fridges { exact_log, hour, log_text, small_fridge }
+
+fn values_of(stages: [Stage<F64>]) -> List<F64> {
+  stages.flat_map(stage => [
+    stage.capacity,
+    stage.knee,
+    stage.conductance,
+    stage.floor,
+    stage.start,
+  ])
+}
+
+fn expect_near(found: [Stage<F64>], truth: [Stage<F64>], share: F64) {
+  values = values_of(found)
+  for i, value in values_of(truth) { expect values[i].is_near(value, value * share) }
+}
+
+test "an exact log gives back the fridge's values" {
+  fit = to_log(exact_log(small_fridge(), 8 * hour), 4000.0)
+  expect fit.has_converged
+  expect_near(fit.stages, small_fridge(), 1e-4)
+  expect fit.residuals.all(residual => residual < 1e-3)
+}
+
+test "a noisy thermometer shows in its own stage's residual" {
+  noise = each(0.3, 0.03)
+  var rng = random.new(1)
+  text = log_text(small_fridge(), 8 * hour, (stage, kelvin) => {
+    kelvin + rng.normal() * if stage == 1 { noise } else { 0.01 }
+  })
+
+  // Over eight seeds, the worst value was off by a third for each kelvin of noise.
+  fit = to_log(log.parse(text), 4000.0)
+  expect_near(fit.stages, small_fridge(), noise / 3.0)
+  expect fit.residuals[1].is_near(noise, noise / 6.0)
+  expect fit.residuals[0] < 0.02 and fit.residuals[2] < 0.02
+}
+
+test "the plate's capacity scales the capacities and conductances, and nothing else" {
+  fit = to_log(exact_log(small_fridge(), 8 * hour), 40.0)
+  scaled_down = small_fridge().map(stage => {
+    Stage { ..stage, capacity: stage.capacity / 100.0, conductance: stage.conductance / 100.0 }
+  })
+
+  expect_near(fit.stages, scaled_down, 1e-4)
+}
+
+test "the duals' derivatives match finite differences" {
+  logs = values_of(small_fridge()).map(value => value.ln())
+  times: List<Size> = [hour, 3 * hour + 7, 4 * hour, 7 * hour]
+  var exact = List<List<Number>>()
+  chain.sample(stages_of(variables(logs)), times, (_, at) => exact.push(copy at.kelvin[..3]))
+
+  for unknown in 1..logs.size {
+    var slopes = List.filled(times.size, [0.0; 3])
+    for nudge in [-1e-6, 1e-6] {
+      var nudged = copy logs
+      nudged[unknown] += nudge
+      chain.sample(stages_of(nudged.map(value => value.exp())), times, (index, at) => {
+        for i in 0..3 { slopes[index][i] += at.kelvin[i] / (2.0 * nudge) }
+      })
+    }
+
+    for index, row in exact {
+      for i, kelvin in row { expect kelvin.d[unknown].is_near(slopes[index][i], 1e-4) }
+    }
+  }
+}
+
+test "a log with nothing to fit is refused" {
+  expect to_log(log.parse("time,plate"), 4000.0) fails Problem.too_short
+  expect to_log(exact_log(small_fridge(), 4 * 300), 4000.0) fails Problem.too_short
+  expect to_log(
+    log.parse("t,a\n" + "0:00:00,9\n0:00:00,8\n".repeat(9)),
+    4000.0,
+  ) fails Problem.too_short
+  expect to_log(
+    log.parse(log_text(small_fridge(), hour, (_, _) => 295.0)),
+    4000.0,
+  ) fails Problem.no_cooling
+}
+
+test "numbers that overflow are refused" {
+  huge = log_text(small_fridge(), hour, (_, kelvin) => kelvin * 1e300)
+  expect to_log(log.parse(huge), 4000.0) fails Problem.out_of_range
+  expect to_log(exact_log(small_fridge(), hour), 1e308) fails Problem.out_of_range
+}
+
+test "readings that follow no chain still give positive values" (seed: u8) {
+  var rng = random.new(seed)
+  text = log_text(small_fridge()[..2], 5 * 300, (_, _) => 10.0.pow(5.0 * rng.float() - 2.0))
+  fit = to_log(log.parse(text), 4000.0) catch Problem.no_cooling { return }
+  expect values_of(fit.stages).all(value => value > 0.0 and value.is_finite())
+}
