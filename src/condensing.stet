@@ -1,0 +1,120 @@
+// Predicts when the mixture may start condensing. All times are on the log's clock, in seconds.
+import ./chain { Simulation, Stage }
+import ./log { Log }
+
+pub const plate_limit = 4.0
+pub const lower_stage_limit = 10.0
+
+// The fitted run goes on for a year after the log's last row.
+const forecast_seconds = 365 * 24 * 3600
+
+// Each stage's temperature at one time, from the plate down. It's either fitted or logged.
+data Sample { time: Size, kelvin: List<F64> }
+
+pub type Prediction =
+  | at(time: Size)
+  | stays_warm(stage: Size)  // This fitted stage is still too warm when the run ends.
+  | contradicted             // The fit is cold by the end of the log, but the log's last row isn't.
+
+pub fn limit_of(stage: Int) -> F64 {
+  if stage == 0 { plate_limit } else { lower_stage_limit }
+}
+
+pub fn predict(stages: [Stage<F64>], log: Log) -> Prediction {
+  require not log.rows.is_empty()
+
+  logged = log.rows.map(row => Sample { time: row.time, kelvin: row.kelvin })
+  decide(fitted_run(stages, logged[0].time, logged[logged.size - 1].time), logged)
+}
+
+// Returns every step of the simulation. The curve between two steps is straight, so it's below a
+// limit wherever both of them are.
+fn fitted_run(stages: [Stage<F64>], log_start: Size, log_end: Size) -> List<Sample> {
+  var simulation = Simulation.new(stages), run = List<Sample>()
+  loop {
+    time = log_start + simulation.elapsed
+    run.push(Sample { time, kelvin: copy simulation.temperatures.kelvin[..stages.size] })
+    if time >= log_end + forecast_seconds { return run }
+    simulation.step()
+  }
+}
+
+spec fn is_cold(sample: Sample) -> Bool {
+  every i in 0..sample.kelvin.size {
+    sample.kelvin[i] < if i == 0 { 4.0 } else { 10.0 }
+  }
+}
+
+spec fn stays_cold(samples: [Sample], from: Int) -> Bool {
+  every sample in samples {
+    if sample.time >= from { is_cold(sample) }
+  }
+}
+
+fn decide(fitted: [Sample], logged: [Sample]) -> Prediction {
+  require not fitted.is_empty(), not logged.is_empty()
+
+  // The plate holds below 4 K from the predicted time on, in the fit and in the log.
+  claim if result is :at(time) {
+    every sample in fitted + logged {
+      if sample.time >= time and sample.kelvin.size > 0 { sample.kelvin[0] < 4.0 }
+    }
+  }
+
+  // The time is the first step of the fitted run from which every stage stays cold.
+  claim if result is :at(time) {
+    (any step in fitted { step.time == time })
+      and stays_cold(fitted, time)
+      and stays_cold(logged, time)
+  }
+
+  claim if result is :at(time) {
+    every step in fitted {
+      if step.time < time {
+        not (stays_cold(fitted, step.time) and stays_cold(logged, step.time))
+      }
+    }
+  }
+
+  // A time is withheld only for the reason that's given.
+  claim (result is :stays_warm(_)) == not is_cold(fitted[fitted.size - 1])
+  claim if result is :contradicted {
+    stays_cold(fitted, logged[logged.size - 1].time)
+      and not stays_cold(logged, logged[logged.size - 1].time)
+  }
+
+  if warm_stage(fitted[fitted.size - 1]) is some(stage) { return :stays_warm(stage) }
+
+  fitted_cold = cold_from(fitted)
+  logged_cold = cold_from(logged)
+  if fitted_cold <= logged[logged.size - 1].time < logged_cold { return :contradicted }
+
+  first = fitted
+      .filter(step => step.time >= max(fitted_cold, logged_cold))
+      .min_by(step => step.time)
+    else panic("the fitted run ends cold, and after the log")
+  :at(first.time)
+}
+
+// Returns the first second that comes after every sample with a stage that's too warm.
+fn cold_from(samples: [Sample]) -> Int {
+  claim stays_cold(samples, result)
+  claim result == 0 or any sample in samples { sample.time == result - 1 and not is_cold(sample) }
+
+  var from = 0
+  for sample in samples {
+    if warm_stage(sample) is not none { from = max(from, sample.time + 1) }
+  }
+
+  from
+}
+
+fn warm_stage(sample: Sample) -> Size? {
+  claim (result is none) == is_cold(sample)
+
+  for stage, kelvin in sample.kelvin {
+    if not (kelvin < limit_of(stage)) { return stage }
+  }
+
+  none
+}
