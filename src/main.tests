@@ -1,0 +1,49 @@
+import server/scenarios { CommandResult, run_command }
+import ./fridges { hour, log_text, small_fridge }
+
+fn with_tool(scene: fn()) {
+  whole_run = log_text(small_fridge(), 8 * hour, (_, kelvin) => kelvin)
+  scenarios.run(main, autostart: false, files: [("run.csv", whole_run)], scene)
+}
+
+fn refusal(exit_code: u8, message: Str) -> CommandResult {
+  CommandResult { exit_code, stderr: "cooldown: {message}\n" }
+}
+
+const whole_report = """
+  Fitted 97 rows, from 0:00:00 to 8:00:00.
+
+  stage   capacity   knee  conductance    lag  start  floor  residual
+               J/K      K          W/K      h      K      K     K rms
+  plate       4000  65.00        1.200  1.481  295.0  3.200     0.000
+  still       1500  50.00       0.6000  1.111  296.0  3.600     0.000
+  mixing     900.0  80.00       0.2000  1.250  294.0  4.500     0.000
+
+  Capacities are at 300 K. Each conductance leads to the stage above, or to the pulse tube.
+  Both are scaled to the plate's capacity, which is given and not fitted.
+
+  Slowest link between stages: still to mixing.
+  Condensing may start at 4:00:20.
+  """
+
+test "a whole run's report" with scenarios {
+  with_tool(() => {
+    expect run_command("run.csv") == CommandResult { stdout: whole_report + "\n" }
+  })
+}
+
+test "a bad log is refused, and nothing is printed" with scenarios {
+  with_tool(() => {
+    expect run_command("", input: "t,a\n0:02:00,9\n0:01:00,8\n")
+      == refusal(1, "line 3: the time goes backwards, from 0:02:00 to 0:01:00")
+    expect run_command("-", input: "t,a\n0:02:00,9\n")
+      == refusal(1, "a fit needs rows at six or more different times")
+    expect run_command("missing.csv") == refusal(2, "\"missing.csv\": no such file or folder")
+  })
+}
+
+test "the plate's capacity is a positive number" with scenarios {
+  with_tool(() => {
+    expect run_command("run.csv --plate-capacity {each("0", "-5", "nan", "inf")}").exit_code == 2
+  })
+}

@@ -1,0 +1,77 @@
+// Words the results for the technician.
+import printf
+import unicode
+import ./chain { Stage }
+import ./condensing { Prediction }
+import ./fit { Fit }
+import ./log { Log }
+import ./timestamp
+
+pub fn text(log: Log, fit: Fit, prediction: Prediction) -> Text {
+  first = timestamp.format(log.rows[0].time)
+  last = timestamp.format(log.rows[log.rows.size - 1].time)
+  var report = "Fitted {log.rows.size} rows, from {first} to {last}.\n\n"
+  report += stage_table(log, fit)
+  report += "\nCapacities are at 300 K. Each conductance leads to the stage above, or to the pulse tube.\n"
+  report += "Both are scaled to the plate's capacity, which is given and not fitted.\n\n"
+  if slowest_link(fit.stages) is some(stage) {
+    report += "Slowest link between stages: {name(log, stage - 1)} to {name(log, stage)}.\n"
+  }
+
+  report + verdict(log, prediction)
+}
+
+fn stage_table(log: Log, fit: Fit) -> Text {
+  var rows: List<List<Text>> = [
+    ["stage", "capacity", "knee", "conductance", "lag", "start", "floor", "residual"],
+    ["", "J/K", "K", "W/K", "h", "K", "K", "K rms"],
+  ]
+  for i, stage in fit.stages {
+    values = [
+      stage.capacity,
+      stage.knee,
+      stage.conductance,
+      lag_seconds(fit.stages, i) / 3600.0,
+      stage.start,
+      stage.floor,
+    ]
+    rows.push([name(log, i)] + values.map(four_digits) + [fit.residuals[i].to_fixed(3)])
+  }
+
+  unicode.format_table(rows, [:left, :right, :right, :right, :right, :right, :right, :right])
+}
+
+// The time constant of a stage's link at room temperature, which has to drain every stage from
+// there down. It doesn't depend on the scale, so it can be compared between runs.
+fn lag_seconds(stages: [Stage<F64>], index: Size) -> F64 {
+  stages[index..].sum(stage => stage.capacity) / stages[index].conductance
+}
+
+// Returns the stage below the link with the longest lag, if there's any link between stages.
+fn slowest_link(stages: [Stage<F64>]) -> Size? {
+  List.filled_by(stages.size - 1, i => Size(i + 1)).max_by(stage => lag_seconds(stages, stage))
+}
+
+fn verdict(log: Log, prediction: Prediction) -> Text {
+  log_end = log.rows[log.rows.size - 1].time
+  match prediction {
+    :at(time) if time > log_end => "Condensing may start at {timestamp.format(time)}, which is {timestamp.format(time - log_end)} after the log ends.\n"
+    :at(time) => "Condensing may start at {timestamp.format(time)}.\n"
+    :stays_warm(stage) => "No condensing time: in the fit, {name(log, stage)} doesn't settle below {condensing.limit_of(stage)} K within a year.\n"
+    :contradicted =>
+      "No condensing time: the fit is cold enough by the log's last row, but that row isn't.\n"
+  }
+}
+
+// A name comes from the log, so it may be blank or hold a terminal's control codes.
+fn name(log: Log, stage: Size) -> Text {
+  given = log.names[stage]
+  if given.is_empty() { "stage {stage + 1}" } else { printf.replace_control_chars(given) }
+}
+
+// Shows four significant digits, so that a small positive value never prints as 0.
+fn four_digits(value: F64) -> Text {
+  exponent = value.log10().floor().to_int(-300, 300) else return "{value}"
+  if -5 <= exponent <= 6 { return value.to_fixed(max(3 - exponent, 0)) }
+  "{(value / 10.0.powi(exponent)).to_fixed(3)}e{exponent}"
+}
