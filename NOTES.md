@@ -13,3 +13,11 @@
 4. A timestamp is accepted only as hours, minutes and seconds, with minutes and seconds under 60, and means exactly that many seconds.
 5. A row whose time goes backwards is rejected, and the message names its line.
 6. If my fridge behaves like the chain, the fit finds its values. If it doesn't, the residuals show that.
+
+## Other rules
+- Until a stage's readings level off or fall below 10 K, its floor is taken to be 3 K.
+- A value that the log says little about stays near a guess: copper's knee of 65 K, and the plate's capacity.
+- Two rows may have the same time. Blank lines are skipped, but count toward line numbers.
+- A timestamp's fields may have any number of digits, and its hours may be up to 999,999,999.
+- A blank reading, or one that isn't above 0 K, is refused with its line.
+- A log needs rows at six different times, and a plate that gets colder than its first reading.

@@ -52,6 +52,7 @@ fn stages_of<T: Float>(values: [T]) -> List<Stage<T>> {
 
 const copper_knee = 65.0
 const usual_floor = 3.0
+const reading_spread = 0.02  // how far off one reading may be, as a share of it
 
 // Returns the priors on the logarithms, in the order that `stages_of` reads them.
 fn priors(log: Log, plate_capacity: F64) -> List<Prior> {
@@ -62,12 +63,27 @@ fn priors(log: Log, plate_capacity: F64) -> List<Prior> {
       Prior { center: plate_capacity.ln(), spread: 2.0 },
       Prior { center: copper_knee.ln(), spread: 1.0 },
       Prior { center: (capacity_behind_link / rough_lag(log, i)).ln(), spread: 3.0 },
-      Prior { center: usual_floor.ln(), spread: 0.5 },
-      Prior { center: start.ln(), spread: 0.1 },
+      floor_prior(log, i),
+      Prior { center: start.ln(), spread: reading_spread },
     ])
   }
 
   priors
+}
+
+// A floor that's left free soaks up the model's errors at the warm end, and then decides whether
+// the fridge ever gets cold. So it's only free once the log comes near it.
+fn floor_prior(log: Log, stage: Size) -> Prior {
+  first = log.rows[0].kelvin[stage]
+  late = log.rows[(log.rows.size - 1) * 9 / 10].kelvin[stage]
+  last = log.rows[log.rows.size - 1].kelvin[stage]
+  has_leveled_off = last < first / 2.0 and last.is_near(late, last * reading_spread)
+  if has_leveled_off { return Prior { center: last.ln(), spread: reading_spread } }
+  if last < 10.0 {
+    return Prior { center: min(last, usual_floor).ln(), spread: 0.2 }
+  }
+
+  Prior { center: usual_floor.ln(), spread: 0.001 }
 }
 
 // Estimates how many seconds a stage trails the one above it, from the first half of its fall.

@@ -93,3 +93,27 @@ test "readings that follow no chain still give positive values" (seed: u8) {
   fit = to_log(log.parse(text), 4000.0) catch Problem.no_cooling { return }
   expect values_of(fit.stages).all(value => value > 0.0 and value.is_finite())
 }
+
+// Each stage falls exponentially by itself, which no chain does.
+fn unchained_log(floor: F64, hours: Size) -> Log {
+  var text = "time,plate,still,mixing\n"
+  for minute in 0..=hours * 60 by 5 {
+    kelvin = [30.0, 40.0, 50.0].map(lag => "{floor + (295.0 - floor) * (-F64(minute) / lag).exp()}")
+    text += "{minute / 60}:{minute % 60}:0,{kelvin.join(",")}\n"
+  }
+
+  log.parse(text)
+}
+
+test "a poor fit doesn't move the floors of a fridge that's still warm" {
+  fit = to_log(unchained_log(3.0, 1), 4000.0)
+  expect fit.residuals.any(residual => residual > 2.0)
+  expect fit.stages.all(stage => stage.floor.is_near(3.0, 0.01))
+}
+
+test "a poor fit keeps each floor where the log levels off" {
+  floor = each(2.5, 4.5, 45.0)
+  fit = to_log(unchained_log(floor, 10), 4000.0)
+  expect fit.residuals.any(residual => residual > 2.0)
+  expect fit.stages.all(stage => stage.floor.is_near(floor, floor * 0.05))
+}
