@@ -8,7 +8,8 @@ import ./log { Log, max_stages }
 
 pub type Fit {
   pub readonly stages: List<Stage<F64>>,
-  pub readonly residuals: List<F64>,  // each stage's root mean square error, in K
+  pub readonly spreads: List<Stage<F64>>,  // how far off each value may be, as a share of it
+  pub readonly residuals: List<F64>,       // each stage's root mean square error, in K
   pub readonly has_converged: Bool,
 }
   claim every stage in @stages { stage.capacity > 0.0 and stage.conductance > 0.0 }
@@ -40,7 +41,12 @@ pub fn to_log(log: Log, plate_capacity: F64) -> Fit {
   }
 
   residuals = residuals_of(stages, log, times) catch _ { fail Problem.out_of_range }
-  Fit { stages, residuals, has_converged: solution.has_converged }
+  Fit {
+    stages,
+    spreads: stages_of(solution.spreads),
+    residuals,
+    has_converged: solution.has_converged,
+  }
 }
 
 fn stages_of<T: Float>(values: [T]) -> List<Stage<T>> {

@@ -34,7 +34,11 @@ pub fn Sums.add(edit self, residual: F64, slopes: [F64]) {
   }
 }
 
-pub data Solution { values: List<F64>, has_converged: Bool }
+pub data Solution {
+  values: List<F64>,
+  spreads: List<F64>,  // how far off each value may be, as a standard deviation
+  has_converged: Bool,
+}
 
 // A model's errors last for hours, so thousands of residuals are worth far fewer independent ones.
 const evidence = 100.0
@@ -59,15 +63,15 @@ pub fn minimize(priors: [Prior], measure: fn([F64]) -> Sums?) -> Solution? {
       // A heavily damped step is short, so its small gain doesn't show that the search is over.
       is_done = best.cost - better.cost < negligible_gain and damping <= 1.0
       best = better
-      if is_done { return Solution { values: best.values, has_converged: true } }
+      if is_done { return best.solution(has_converged: true) }
       damping /= 4.0
     } else {
       damping *= 8.0
-      if damping > max_damping { return Solution { values: best.values, has_converged: true } }
+      if damping > max_damping { return best.solution(has_converged: true) }
     }
   }
 
-  Solution { values: best.values, has_converged: false }
+  best.solution(has_converged: false)
 }
 
 // The cost at some values, with half its gradient and the lower triangle of half its curvature.
@@ -91,6 +95,18 @@ fn Point.of(values: [F64], sums: Sums, priors: [Prior]) -> Point? {
   }
 
   Point { values, cost, gradient, curvature }
+}
+
+// The variances are the diagonal of the curvature's inverse. If rounding has left it without one,
+// nothing is known about them.
+fn Point.solution(self, has_converged: Bool) -> Solution {
+  factor = cholesky(@curvature, 0.0)
+  spreads = List.filled_by(@values.size, i => {
+    unit = List.filled_by(@values.size, j => if j == i { 1.0 } else { 0.0 })
+    solve(factor else return F64.infinity(), unit)[i].sqrt()
+  })
+
+  Solution { values: @values, spreads, has_converged }
 }
 
 // Returns where one step leads, if the cost is lower there.

@@ -25,7 +25,9 @@ test "exact data gives exact values, whatever the priors" {
 
 test "an unknown with no effect stays at its prior" {
   priors = [vague, vague, Prior { center: 2.0, spread: 1.0 }]
-  expect minimize(priors, values => decay(values))?.values[2] == 2.0
+  solution = minimize(priors, values => decay(values)) else panic("no solution")
+  expect solution.values[2] == 2.0
+  expect solution.spreads[2] == 1.0 and solution.spreads[0] < 1e-3
 }
 
 test "the search stays where the model can be evaluated" {

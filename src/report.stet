@@ -18,7 +18,7 @@ pub fn text(log: Log, fit: Fit, prediction: Prediction) -> Text {
     report += "Slowest link between stages: {name(log, stage - 1)} to {name(log, stage)}.\n"
   }
 
-  report + verdict(log, prediction)
+  report + cautions(log, fit) + verdict(log, prediction)
 }
 
 fn stage_table(log: Log, fit: Fit) -> Text {
@@ -27,18 +27,49 @@ fn stage_table(log: Log, fit: Fit) -> Text {
     ["", "J/K", "K", "W/K", "h", "K", "K", "K rms"],
   ]
   for i, stage in fit.stages {
-    values = [
-      stage.capacity,
-      stage.knee,
-      stage.conductance,
-      lag_seconds(fit.stages, i) / 3600.0,
-      stage.start,
-      stage.floor,
-    ]
-    rows.push([name(log, i)] + values.map(four_digits) + [fit.residuals[i].to_fixed(3)])
+    spread = fit.spreads[i]
+    rows.push([
+      name(log, i),
+      marked(stage.capacity, i > 0 and is_rough(spread.capacity)),
+      marked(stage.knee, is_rough(spread.knee)),
+      marked(stage.conductance, is_rough(spread.conductance)),
+      four_digits(lag_seconds(fit.stages, i) / 3600.0),
+      four_digits(stage.start),
+      four_digits(stage.floor),
+      fit.residuals[i].to_fixed(3),
+    ])
   }
 
   unicode.format_table(rows, [:left, :right, :right, :right, :right, :right, :right, :right])
+}
+
+fn is_rough(spread: F64) -> Bool { not (spread <= 0.25) }
+
+fn marked(value: F64, is_doubtful: Bool) -> Text {
+  if is_doubtful { "~{four_digits(value)}" } else { four_digits(value) }
+}
+
+const poor_residual = 2.0  // K
+
+fn cautions(log: Log, fit: Fit) -> Text {
+  var lines = ""
+  has_rough_value = fit.spreads[1..].any(spread => is_rough(spread.capacity))
+    or fit.spreads.any(spread => is_rough(spread.knee) or is_rough(spread.conductance))
+  if has_rough_value {
+    lines += "Caution: values marked ~ may be off by over 25%, and so may a forecast from them.\n"
+  }
+
+  for i, residual in fit.residuals {
+    if residual > poor_residual {
+      lines += "Caution: the fit follows {name(log, i)} poorly, by over {poor_residual} K rms.\n"
+    }
+  }
+
+  if not fit.has_converged {
+    lines += "Caution: the fit was still improving when it stopped.\n"
+  }
+
+  lines
 }
 
 // The time constant of a stage's link at room temperature, which has to drain every stage from

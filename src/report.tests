@@ -1,4 +1,5 @@
-import ./fridges { small_fridge }
+import random
+import ./fridges { hour, log_text, small_fridge }
 
 expect four_digits(4000.0) == "4000"
 expect four_digits(123_456.7) == "123457"
@@ -35,4 +36,26 @@ test "each verdict" {
 
 test "a name can't control the terminal" {
   expect name(log.parse("t,\"a\u{1b}[2J\nb\""), 0).bytes.all(byte => byte >= ' ')
+}
+
+fn report_on(csv: Str) -> Text {
+  run = log.parse(csv)
+  text(run, fit.to_log(run, 4000.0), :contradicted)
+}
+
+test "values that a short log can't pin down are marked" {
+  var rng = random.new(1)
+  printed = report_on(log_text(small_fridge(), 1800, (_, kelvin) => kelvin + rng.normal()))
+  expect printed.lines().any(line => line.starts_with("mixing") and line.has('~'))
+  expect printed.contains("Caution: values marked ~")
+}
+
+test "a stage that the fit can't follow is named" {
+  var rng = random.new(1)
+  printed = report_on(log_text(small_fridge(), 2 * hour, (stage, kelvin) => {
+    if stage == 1 { kelvin + 4.0 * rng.normal() } else { kelvin }
+  }))
+
+  expect printed.lines().filter(line => line.contains("poorly"))
+    == ["Caution: the fit follows still poorly, by over 2 K rms."]
 }
