@@ -23,8 +23,21 @@ pub fn limit_of(stage: Int) -> F64 {
 pub fn predict(stages: [Stage<F64>], log: Log) -> Prediction {
   require not log.rows.is_empty()
 
-  logged = log.rows.map(row => Sample { time: row.time, kelvin: row.kelvin })
+  logged = samples_of(log)
   decide(fitted_run(stages, logged[0].time, logged[logged.size - 1].time), logged)
+}
+
+// Returns the time of the log's last row that has a stage too warm, and that stage.
+pub fn last_warm_reading(log: Log) -> (Size, Size)? {
+  for _, sample in reverse samples_of(log) {
+    if warm_stage(sample) is some(stage) { return (sample.time, stage) }
+  }
+
+  none
+}
+
+fn samples_of(log: Log) -> List<Sample> {
+  log.rows.map(row => Sample { time: row.time, kelvin: row.kelvin })
 }
 
 // Returns every step of the simulation. The curve between two steps is straight, so it's below a

@@ -23,12 +23,22 @@ const whole_report = """
   Both are scaled to the plate's capacity, which is given and not fitted.
 
   Slowest link between stages: still to mixing.
+  Last reading that's too warm: plate, at 4:00:00.
   Condensing may start at 4:00:20.
   """
 
 test "a whole run's report" with scenarios {
   with_tool(() => {
     expect run_command("run.csv") == CommandResult { stdout: whole_report + "\n" }
+  })
+}
+
+test "a warm reading late in the log holds the time back, and is pointed out" with scenarios {
+  input = log_text(small_fridge(), 5 * hour, (_, kelvin) => kelvin)
+    + "5:05:00,3.2,3.6,10\n5:10:00,3.2,3.6,4.5\n"
+  with_tool(() => {
+    expect run_command("", input: input).stdout.lines().last_items(2)
+      == ["Last reading that's too warm: mixing, at 5:05:00.", "Condensing may start at 5:05:20."]
   })
 }
 

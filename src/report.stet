@@ -18,6 +18,11 @@ pub fn text(log: Log, fit: Fit, prediction: Prediction) -> Text {
     report += "Slowest link between stages: {name(log, stage - 1)} to {name(log, stage)}.\n"
   }
 
+  // One bad reading can hold the prediction back, so say where to look for it.
+  if condensing.last_warm_reading(log) is some((time, stage)) {
+    report += "Last reading that's too warm: {name(log, stage)}, at {timestamp.format(time)}.\n"
+  }
+
   report + cautions(log, fit) + verdict(log, prediction)
 }
 
