@@ -3,7 +3,7 @@
 // The unknowns are the logarithms of the stages' values, so the search can't make one negative.
 import extra/dual { Dual }
 import ./chain { Stage }
-import ./least_squares { Prior, Sums }
+import ./least_squares { Prior, Solution, Sums }
 import ./log { Log, max_stages }
 
 pub type Fit {
@@ -32,8 +32,7 @@ pub fn to_log(log: Log, plate_capacity: F64) -> Fit {
   if log.rows.all(row => row.kelvin[0] >= log.rows[0].kelvin[0]) { fail Problem.no_cooling }
 
   times = log.rows.map(row => Size(row.time - log.rows[0].time))
-  solution = least_squares.minimize(priors(log, plate_capacity), logs => measure(log, times, logs))
-    else fail Problem.out_of_range
+  solution = search(log, times, priors(log, plate_capacity)) else fail Problem.out_of_range
 
   stages = stages_of(solution.values.map(value => value.exp()))
   if not stages.all(stage => stage.capacity > 0.0 and stage.conductance > 0.0) {
@@ -108,17 +107,33 @@ fn rough_lag(log: Log, stage: Size) -> F64 {
   max(area / max(fall, 0.1), 60.0)
 }
 
-// Temperatures are compared on this scale, where 1 K at room temperature counts about the same as
-// 0.15 K at 4 K. In kelvin the cold end would hardly count, and in logarithms a few rows of the
-// last steep fall would outweigh all the others.
-fn scaled<T: Float>(kelvin: T) -> T { (kelvin + 3.0).sqrt() }
+// How temperatures are compared.
+type Scale =
+  // Flat at the cold end. A stage's last fall takes only minutes, and a search that has to keep
+  // those rows lined up can only creep.
+  | warm_end
+  // Here 1 K at room temperature counts about the same as 0.15 K at 4 K.
+  | whole_range
+
+fn scaled<T: Float>(kelvin: T, scale: Scale) -> T {
+  match scale {
+    :warm_end => (kelvin * kelvin + copper_knee * copper_knee).sqrt()
+    :whole_range => (kelvin + usual_floor).sqrt()
+  }
+}
+
+fn search(log: Log, times: [Size], priors: [Prior]) -> Solution? {
+  guess = priors.map(prior => prior.center)
+  near = try least_squares.minimize(guess, priors, logs => measure(log, times, logs, :warm_end))
+  least_squares.minimize(near.values, priors, logs => measure(log, times, logs, :whole_range))
+}
 
 // Compares the chain with the log, and differentiates each residual by every unknown.
-fn measure(log: Log, times: [Size], logs: [F64]) -> Sums? {
+fn measure(log: Log, times: [Size], logs: [F64], scale: Scale) -> Sums? {
   var sums = Sums.new(logs.size)
   chain.sample(stages_of(variables(logs)), times, (index, temperatures) => {
     for i, logged in log.rows[index].kelvin {
-      residual = scaled(temperatures.kelvin[i]) - scaled(logged)
+      residual = scaled(temperatures.kelvin[i], scale) - scaled(logged, scale)
       sums.add(residual.v, residual.d[..logs.size])
     }
   }) catch chain.Diverged(_) {

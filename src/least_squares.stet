@@ -51,10 +51,9 @@ const max_damping = 1e12
 const max_move = 1.0  // for one unknown in one step
 const negligible_gain = 1e-3
 
-// Searches from the priors' centers. `measure` returns none where the model can't be evaluated,
-// and so does this if that's so at the start.
-pub fn minimize(priors: [Prior], measure: fn([F64]) -> Sums?) -> Solution? {
-  start = priors.map(prior => prior.center)
+// `measure` returns none where the model can't be evaluated, and so does this if that's so at
+// `start`.
+pub fn minimize(start: [F64], priors: [Prior], measure: fn([F64]) -> Sums?) -> Solution? {
   var best = try Point.of(start, try measure(start), priors)
   var damping = 1.0
   for _ in 0..max_iterations {

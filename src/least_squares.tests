@@ -17,28 +17,37 @@ fn decay(values: [F64]) -> Sums {
   sums
 }
 
+fn from_priors(priors: [Prior], measure: fn([F64]) -> Sums?) -> Solution? {
+  minimize(priors.map(prior => prior.center), priors, measure)
+}
+
 test "exact data gives exact values, whatever the priors" {
-  solution = minimize([vague, vague], values => decay(values)) else panic("no solution")
+  solution = from_priors([vague, vague], values => decay(values)) else panic("no solution")
   expect solution.has_converged
   expect solution.values[0].is_near(5.0, 1e-6) and solution.values[1].is_near(0.7, 1e-6)
 }
 
 test "an unknown with no effect stays at its prior" {
   priors = [vague, vague, Prior { center: 2.0, spread: 1.0 }]
-  solution = minimize(priors, values => decay(values)) else panic("no solution")
+  solution = from_priors(priors, values => decay(values)) else panic("no solution")
   expect solution.values[2] == 2.0
   expect solution.spreads[2] == 1.0 and solution.spreads[0] < 1e-3
 }
 
 test "the search stays where the model can be evaluated" {
-  solution = minimize([vague, vague], values => if values[0] < 4.0 { decay(values) } else { none })
-    else panic("no solution")
+  solution = from_priors([vague, vague], values => if values[0] < 4.0 {
+    decay(values)
+  } else {
+    none
+  }) else panic("no solution")
+
   expect 3.9 < solution.values[0] < 4.0
 }
 
 test "a start that can't be evaluated gives no solution" {
-  expect minimize([vague], _ => none) is none
-  expect minimize([vague, Prior { center: -1000.0, spread: 1.0 }], values => decay(values)) is none
+  expect from_priors([vague], _ => none) is none
+  expect from_priors([vague, Prior { center: -1000.0, spread: 1.0 }], values => decay(values))
+    is none
 }
 
 test "a solved system gives back its target" (seed: u64) {
