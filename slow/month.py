@@ -1,0 +1,16 @@
+#!/usr/bin/env python3
+"""Runs the built program, which PROGRAM names, on a very large log."""
+import os
+import sys
+
+sys.dont_write_bytecode = True
+sys.path.insert(0, os.path.join(os.path.dirname(__file__), "..", "test"))
+from fridge import FRIDGE, cool, log_text, ready_minute
+from program import check_values, predicted_minute, report_on
+
+# The most stages, for a month. The lowest ones move together, so noise blurs their values more.
+stages = FRIDGE[:3] + [(1000, 60, 0.1 + 0.02 * i, 4.0) for i in range(5)]
+month = cool(stages, 30 * 24 * 60)
+report = report_on(log_text(month, names=[f"stage {i}" for i in range(8)]))
+check_values(report, stages, 0.05)
+assert ready_minute(month) - 1 <= predicted_minute(report) <= ready_minute(month) + 2, report

@@ -1,0 +1,45 @@
+"""Makes cooldown logs for the scripts, by a method that shares nothing with the program's."""
+import math
+import random
+
+NAMES = ["4K plate", "still", "cold plate", "mixing chamber"]
+
+# Each stage's capacity at 300 K, knee, conductance and floor.
+FRIDGE = [(4000, 65, 0.20, 3.1), (2000, 55, 0.25, 3.4), (1200, 70, 0.15, 3.7), (2500, 60, 0.04, 4.2)]
+
+
+def capacity(stage, kelvin):
+    at_room, knee = stage[:2]
+    return at_room * (kelvin / math.hypot(kelvin, knee) * math.hypot(300, knee) / 300) ** 3
+
+
+def cool(stages, minutes):
+    """Returns the temperatures once a minute, by explicit steps short enough to be stable."""
+    kelvin = [295.0] * len(stages)
+    links = [stage[2] for stage in stages] + [0]
+    rows = [kelvin]
+    for _ in range(minutes):
+        left = 60.0
+        while left > 0 and any(t - stage[3] > 1e-6 for t, stage in zip(kelvin, stages)):
+            excess = [0] + [t - stage[3] for t, stage in zip(kelvin, stages)] + [0]
+            up = [link * (excess[i + 1] - excess[i]) for i, link in enumerate(links)]
+            held = [capacity(stage, t) for t, stage in zip(kelvin, stages)]
+            step = min(left, 5, *(0.5 * c / (links[i] + links[i + 1]) for i, c in enumerate(held)))
+            kelvin = [t + step * (up[i + 1] - up[i]) / held[i] for i, t in enumerate(kelvin)]
+            left -= step
+        rows.append(kelvin)
+    return rows
+
+
+def ready_minute(rows):
+    """Returns the first minute from which the plate stays below 4 K, and the rest below 10 K."""
+    return 1 + max(i for i, row in enumerate(rows) if row[0] >= 4 or max(row) >= 10)
+
+
+def log_text(rows, names=NAMES, noise=0.002, every=1):
+    rng = random.Random(1)
+    lines = [",".join(["time"] + names)]
+    for minute in range(0, len(rows), every):
+        readings = [f"{t * (1 + rng.gauss(0, noise)):.3f}" for t in rows[minute]]
+        lines.append(",".join([f"{minute // 60}:{minute % 60:02}:00"] + readings))
+    return "\n".join(lines) + "\n"

@@ -1,0 +1,29 @@
+"""Runs the built program, which PROGRAM names, and reads its report."""
+import os
+import re
+import subprocess
+
+
+def run(text, *options):
+    command = [os.environ["PROGRAM"], *options]
+    return subprocess.run(command, input=text, capture_output=True, text=True)
+
+
+def report_on(text, *options):
+    result = run(text, *options)
+    assert (result.returncode, result.stderr) == (0, ""), result
+    return result.stdout
+
+
+def predicted_minute(report):
+    hours, minutes, seconds = re.search(r"may start at (\d+):(\d\d):(\d\d)", report).groups()
+    return int(hours) * 60 + int(minutes) + int(seconds) / 60
+
+
+def check_values(report, stages, share, scale=1):
+    """Every lag is within `share` of the truth, and so is every other value that isn't marked."""
+    for i, (capacity, _, conductance, _) in enumerate(stages):
+        cells = report.splitlines()[4 + i].split()[-7:]
+        lag = sum(stage[0] for stage in stages[i:]) / conductance / 3600
+        for cell, truth in [(cells[0], capacity * scale), (cells[2], conductance * scale), (cells[3], lag)]:
+            assert cell.startswith("~") or abs(float(cell) / truth - 1) < share, report
