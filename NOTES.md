@@ -15,7 +15,7 @@
 6. If my fridge behaves like the chain, the fit finds its values. If it doesn't, the residuals show that.
 
 ## Other rules
-- Until a stage's readings level off or fall below 10 K, its floor is taken to be 3 K.
+- Until a stage's readings level off or fall below 10 K, its floor is taken to be 3 K, or its first reading if that is lower.
 - A value that the log says little about stays near a guess: copper's knee of 65 K, and the plate's capacity.
 - Two rows may have the same time. Blank lines are skipped, but count toward line numbers.
 - A timestamp's fields may have any number of digits, and its hours may be up to 999,999,999.

@@ -84,11 +84,10 @@ fn floor_prior(log: Log, stage: Size) -> Prior {
   last = log.rows[log.rows.size - 1].kelvin[stage]
   has_leveled_off = last < first / 2.0 and last.is_near(late, last * reading_spread)
   if has_leveled_off { return Prior { center: last.ln(), spread: reading_spread } }
-  if last < 10.0 {
-    return Prior { center: min(last, usual_floor).ln(), spread: 0.2 }
-  }
 
-  Prior { center: usual_floor.ln(), spread: 0.001 }
+  // A stage that started below its floor could drag a neighbor under absolute zero.
+  guess = min(usual_floor, min(first, last))
+  Prior { center: guess.ln(), spread: if last < 10.0 { 0.2 } else { 0.001 } }
 }
 
 // Estimates how many seconds a stage trails the one above it, from the first half of its fall.

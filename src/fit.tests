@@ -117,3 +117,10 @@ test "a poor fit keeps each floor where the log levels off" {
   expect fit.residuals.any(residual => residual > 2.0)
   expect fit.stages.all(stage => stage.floor.is_near(floor, floor * 0.05))
 }
+
+// Here the still starts at 0.08 K and ends warm, while the plate ends at 0.12 K.
+test "a stage that starts below the usual floor can be fitted" {
+  var rng = random.new(240)
+  text = log_text(small_fridge()[..2], 5 * 300, (_, _) => 10.0.pow(5.0 * rng.float() - 2.0))
+  expect to_log(log.parse(text), 4000.0).stages.size == 2
+}
