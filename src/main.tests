@@ -33,6 +33,28 @@ test "a whole run's report" with scenarios {
   })
 }
 
+// Each NAME.csv is a log, and NAME.txt is its report.
+const runs = embed "../test/runs/"
+
+fn run_file(name: Str) -> Text {
+  (_, contents) = runs.first_where(file => file.0 == name) else panic("no such file")
+  contents.utf8_lossy()
+}
+
+fn expect_report(name: Str) {
+  scenarios.run(main, autostart: false, files: [("run.csv", run_file("{name}.csv"))], () => {
+    expect run_command("run.csv") == CommandResult { stdout: run_file("{name}.txt") }
+  })
+}
+
+test "a stalled run gets its floors, its values and no condensing time" with scenarios {
+  expect_report(each("stall-45", "stall-140", "stall-160", "stall-220"))
+}
+
+test "a healthy run from another simulation gets its values and its time" with scenarios {
+  expect_report("healthy")
+}
+
 test "a warm reading late in the log holds the time back, and is pointed out" with scenarios {
   input = log_text(small_fridge(), 5 * hour, (_, kelvin) => kelvin)
     + "5:05:00,3.2,3.6,10\n5:10:00,3.2,3.6,4.5\n"
