@@ -1,5 +1,6 @@
 import random
-import ./fridges { exact_log, hour, log_text, small_fridge }
+import ./condensing
+import ./fridges { exact_log, hour, leaky_fridge, log_text, small_fridge }
 
 fn values_of(stages: [Stage<F64>]) -> List<F64> {
   stages.flat_map(stage => [
@@ -116,6 +117,29 @@ test "a poor fit keeps each floor where the log levels off" {
   fit = to_log(unchained_log(floor, 10), 4000.0)
   expect fit.residuals.any(residual => residual > 2.0)
   expect fit.stages.all(stage => stage.floor.is_near(floor, floor * 0.05))
+}
+
+type StartKelvin = Int where 50 <= it <= 300
+type StallPercent = Int where 10 <= it <= 90  // of the start
+
+test "wherever a fridge stalls, its floors are found and it gets no condensing time" (
+  start: StartKelvin,
+  stall: StallPercent,
+  is_noisy: Bool,
+  seed: u8,
+) {
+  set_time_limit(120s)
+  stages = leaky_fridge(F64(start), F64(start * stall) / 100.0)
+  var rng = random.new(seed)
+  run = log.parse(log_text(stages, 8 * hour, (_, kelvin) => {
+    if is_noisy { kelvin * (1.0 + 0.002 * rng.normal()) } else { kelvin }
+  }))
+
+  fit = to_log(run, 4000.0)
+  expect condensing.predict(fit.stages, run) == :stays_warm(0)
+  for i, stage in stages {
+    expect fit.stages[i].floor.is_near(stage.floor, stage.floor * 0.01)
+  }
 }
 
 // Here the still starts at 0.08 K and ends warm, while the plate ends at 0.12 K.

@@ -14,6 +14,14 @@ pub fn small_fridge() -> List<Stage<F64>> {
   ]
 }
 
+// A heat leak holds both stages at `floor`. They're there within about six hours.
+pub fn leaky_fridge(start: F64, floor: F64) -> List<Stage<F64>> {
+  [
+    Stage { capacity: 4000.0, knee: 65.0, conductance: 2.0, floor, start },
+    Stage { capacity: 1500.0, knee: 50.0, conductance: 0.6, floor, start },
+  ]
+}
+
 // Logs the stages every five minutes. `read` turns a stage's temperature into its reading.
 pub fn log_text(stages: [Stage<F64>], seconds: Size, read: fn(Size, F64) -> F64) -> Text {
   names = ["plate", "still", "mixing"]
