@@ -13,6 +13,7 @@
 4. A timestamp is accepted only as hours, minutes and seconds, with minutes and seconds under 60, and means exactly that many seconds.
 5. A row whose time goes backwards is rejected, and the message names its line.
 6. If my fridge behaves like the chain, the fit finds its values. If it doesn't, the residuals show that.
+7. If my log shows that the plate has leveled off well above 4 K, I'm given no condensing time.
 
 ## Other rules
 - Until a stage's readings level off or fall below 10 K, its floor is taken to be 3 K, or its first reading if that is lower.

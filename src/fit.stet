@@ -3,6 +3,7 @@
 // The unknowns are the logarithms of the stages' values, so the search can't make one negative.
 import extra/dual { Dual }
 import ./chain { Stage }
+import ./floors { reading_spread }
 import ./least_squares { Prior, Solution, Sums }
 import ./log { Log, max_stages }
 
@@ -57,7 +58,6 @@ fn stages_of<T: Float>(values: [T]) -> List<Stage<T>> {
 
 const copper_knee = 65.0
 const usual_floor = 3.0
-const reading_spread = 0.02  // how far off one reading may be, as a share of it
 
 // Returns the priors on the logarithms, in the order that `stages_of` reads them.
 fn priors(log: Log, plate_capacity: F64) -> List<Prior> {
@@ -79,13 +79,13 @@ fn priors(log: Log, plate_capacity: F64) -> List<Prior> {
 // A floor that's left free soaks up the model's errors at the warm end, and then decides whether
 // the fridge ever gets cold. So it's only free once the log comes near it.
 fn floor_prior(log: Log, stage: Size) -> Prior {
-  first = log.rows[0].kelvin[stage]
-  late = log.rows[(log.rows.size - 1) * 9 / 10].kelvin[stage]
-  last = log.rows[log.rows.size - 1].kelvin[stage]
-  has_leveled_off = last < first / 2.0 and last.is_near(late, last * reading_spread)
-  if has_leveled_off { return Prior { center: last.ln(), spread: reading_spread } }
+  if floors.level_of(log, stage) is some(level) {
+    return Prior { center: level.ln(), spread: reading_spread }
+  }
 
   // A stage that started below its floor could drag a neighbor under absolute zero.
+  first = log.rows[0].kelvin[stage]
+  last = log.rows[log.rows.size - 1].kelvin[stage]
   guess = min(usual_floor, min(first, last))
   Prior { center: guess.ln(), spread: if last < 10.0 { 0.2 } else { 0.001 } }
 }

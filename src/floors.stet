@@ -1,0 +1,47 @@
+// Decides what a stage's own readings say about its floor.
+import ./log { Log }
+
+pub const reading_spread = 0.02  // how far off one reading may be, as a share of it
+
+// How far a stage that has leveled off may move from one fifth of the log to the next.
+const max_drift_of_fall = 0.05   // A stage that cools steadily moves by over 0.2 of its fall.
+const max_drift_of_level = 0.03  // Once it's cold, even brisk cooling is little beside its fall.
+
+// Returns the temperature at which a stage has leveled off, if it has.
+pub fn level_of(log: Log, stage: Size) -> F64? {
+  first = log.rows[0].kelvin[stage]
+  late = log.rows[(log.rows.size - 1) * 9 / 10].kelvin[stage]
+  last = log.rows[log.rows.size - 1].kelvin[stage]
+
+  // After so large a fall, two readings are enough, and they show it sooner than averages do.
+  if last < first / 2.0 and last.is_near(late, last * reading_spread) { return last }
+
+  level = average(log, stage, 0.8, 1.0)
+  drift = (level - average(log, stage, 0.6, 0.8)).abs()
+  fall = first - level
+  has_cooled = fall > first * reading_spread
+  is_flat = drift <= fall * max_drift_of_fall and drift <= level * max_drift_of_level
+  if has_cooled and is_flat { level } else { none }
+}
+
+// Averages a stage's temperature between two shares of the log's duration. It goes by time, with
+// straight lines between rows, so that a gap or a burst of rows doesn't look flat.
+fn average(log: Log, stage: Size, from: F64, to: F64) -> F64 {
+  start = log.rows[0].time
+  duration = F64(log.rows[log.rows.size - 1].time - start)
+  var area = 0.0
+  for i in 1..log.rows.size {
+    before = log.rows[i - 1]
+    after = log.rows[i]
+    before_share = F64(before.time - start) / duration
+    after_share = F64(after.time - start) / duration
+    low = max(from, before_share)
+    high = min(to, after_share)
+    if low < high {
+      slope = (after.kelvin[stage] - before.kelvin[stage]) / (after_share - before_share)
+      area += (high - low) * (before.kelvin[stage] + slope * ((low + high) / 2.0 - before_share))
+    }
+  }
+
+  area / (to - from)
+}

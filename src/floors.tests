@@ -1,0 +1,62 @@
+import random
+import ./timestamp
+
+// A log of one stage. `kelvin` gives its reading at each of the minutes.
+fn log_at(minutes: [Int], kelvin: fn(F64) -> F64) -> Log {
+  rows = minutes.map(minute => "{timestamp.format(Size(minute * 60))},{kelvin(F64(minute))}\n")
+  log.parse("time,plate\n" + rows.join(""))
+}
+
+fn minutes_to(end: Size) -> List<Int> { List.filled_by(end + 1, minute => minute) }
+
+fn settling(floor: F64, minute: F64) -> F64 { floor + (295.0 - floor) * (-minute / 10.0).exp() }
+
+test "noise doesn't hide a stall, however warm or cold it is" (seed: u8) {
+  floor = each(5.0, 12.0, 150.0, 250.0, 280.0)
+  var rng = random.new(seed)
+  noisy = log_at(minutes_to(200), minute => {
+    settling(floor, minute) * (1.0 + 0.002 * rng.normal()) + 0.1 * rng.normal()
+  })
+
+  expect level_of(noisy, 0) is some(level) and level.is_near(floor, 0.5)
+}
+
+test "a stage that cools steadily hasn't leveled off, however little it has fallen" (seed: u8) {
+  fall = each(0.0, 1.0, 4.0, 7.0, 20.0, 50.0, 140.0, 290.0)
+  var rng = random.new(seed)
+  noisy = log_at(minutes_to(100), minute => {
+    (295.0 - fall * minute / 100.0) * (1.0 + 0.002 * rng.normal())
+  })
+
+  expect level_of(noisy, 0) is none
+}
+
+test "a stage has to fall by over 2% to level off" {
+  expect level_of(log_at(minutes_to(100), minute => settling(289.0, minute)), 0) is not none
+  expect level_of(log_at(minutes_to(100), minute => settling(289.2, minute)), 0) is none
+}
+
+test "a cold stage that's still falling hasn't leveled off, though its fall is mostly over" {
+  expect level_of(log_at(minutes_to(100), minute => settling(20.0 - minute / 20.0, minute)), 0)
+    is none
+}
+
+test "a stage that's warming again hasn't leveled off" {
+  expect level_of(log_at(minutes_to(100), minute => settling(200.0 + minute / 2.0, minute)), 0)
+    is none
+}
+
+test "below half its first reading, a stage only has to hold for the last tenth of the rows" {
+  sudden = log_at(minutes_to(100), minute => max(295.0 - 3.0 * minute, 25.0))
+  expect level_of(sudden, 0) == 25.0
+}
+
+test "uneven rows neither make a stall nor hide one" {
+  burst = minutes_to(5).map(i => i * 200) + minutes_to(30).map(i => 1000 + i / 2)
+  expect level_of(log_at(burst, minute => 295.0 - minute / 10.0), 0) is none
+
+  gap = minutes_to(60) + [1000]
+  expect level_of(log_at(gap, minute => 295.0 - minute / 10.0), 0) is none
+  expect level_of(log_at(gap, minute => settling(220.0, minute)), 0) is some(level)
+    and level.is_near(220.0, 0.1)
+}
