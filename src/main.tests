@@ -1,4 +1,5 @@
 import server/scenarios { CommandResult, run_command }
+import ./chain { Stage }
 import ./fridges { hour, log_text, small_fridge }
 
 fn with_tool(scene: fn()) {
@@ -53,6 +54,20 @@ test "a stalled run gets its floors, its values and no condensing time" with sce
 
 test "a healthy run from another simulation gets its values and its time" with scenarios {
   expect_report("healthy")
+}
+
+test "each stage that's still warm and cooling has its floor in brackets" with scenarios {
+  expect_report(each("first-hour", "cold-plate-only"))
+}
+
+test "a forecast that a heat leak will spoil is shown to rest on assumed floors" with scenarios {
+  stages = small_fridge().map(stage => Stage { ..stage, floor: 12.0, start: 295.0 })
+  input = log_text(stages, 3 * hour, (_, kelvin) => kelvin)
+  with_tool(() => {
+    printed = run_command("", input: input).stdout
+    expect printed.lines()[4..7].all(line => line.contains(" (3.000) "))
+    expect printed.count("Caution: floors in brackets are assumed.") == 1
+  })
 }
 
 test "a warm reading late in the log holds the time back, and is pointed out" with scenarios {
