@@ -1,5 +1,5 @@
 import random
-import ./fridges { hour, log_text, small_fridge }
+import ./fridges { hour, leaky_fridge, log_text, small_fridge }
 
 expect four_digits(4000.0) == "4000"
 expect four_digits(123_456.7) == "123457"
@@ -58,4 +58,35 @@ test "a stage that the fit can't follow is named" {
 
   expect printed.lines().filter(line => line.contains("poorly"))
     == ["Caution: the fit follows still poorly, by over 2 K rms."]
+}
+
+type FloorKelvin = Int where 12 <= it <= 270
+type Rows = Int where 6 <= it <= 60
+
+const floor_caution = "Caution: floors in brackets are assumed. If one is wrong, so are the other values and any forecast."
+
+// These fridges never get near 3 K, so a floor down there can only be the assumed one.
+test "wherever a log ends, just the floors that were assumed are in brackets" (
+  floor: FloorKelvin,
+  rows: Rows,
+  seed: u8,
+) {
+  set_time_limit(120s)
+  var rng = random.new(seed)
+  lines = report_on(log_text(leaky_fridge(295.0, F64(floor)), (rows - 1) * 300, (_, kelvin) => {
+    kelvin * (1.0 + 0.002 * rng.normal())
+  }))
+    .lines()
+    .map(line => "{line}")
+
+  cells = lines[4..6].map(line => "{line.words().list()[6]}")
+  for cell in cells {
+    kelvin = cell.trim_prefix("(").trim_suffix(")").to_float() else panic("not a number")
+    expect (cell.starts_with("(") and cell.ends_with(")")) == (kelvin < 4.0)
+  }
+
+  caution_lines = lines.filter(line => line.starts_with("Caution"))
+  has_brackets = cells.any(cell => cell.starts_with("("))
+  expect caution_lines.count(line => line == floor_caution) == if has_brackets { 1 } else { 0 }
+  expect not has_brackets or caution_lines[0] == floor_caution
 }
