@@ -12,11 +12,13 @@
 3. Every fitted capacity and conductance is positive.
 4. A timestamp is accepted only as hours, minutes and seconds, with minutes and seconds under 60, and means exactly that many seconds.
 5. A row whose time goes backwards is rejected, and the message names its line.
-6. If my fridge behaves like the chain, the fit finds its values. If it doesn't, the residuals show that.
+6. If my fridge behaves like the chain, the fit finds its values. If it doesn't, the residuals show that. The limit is an assumed floor: a heat leak may not show until the log levels off, and until then the values can be wrong with small residuals.
 7. If my log shows that the plate has leveled off well above 4 K, I'm given no condensing time.
+8. A floor that was assumed never looks like one that was fitted.
 
 ## Other rules
-- Until a stage's readings level off or fall below 10 K, its floor is taken to be 3 K, or its first reading if that is lower.
+- An assumed floor is 3 K, or the stage's first reading if that is lower.
+- A stage has fallen below 10 K only if its last reading has. An earlier dip leaves its floor assumed.
 - A value that the log says little about stays near a guess: copper's knee of 65 K, and the plate's capacity.
 - Two rows may have the same time. Blank lines are skipped, but count toward line numbers.
 - A timestamp's fields may have any number of digits, and its hours may be up to 999,999,999.

@@ -3,7 +3,7 @@
 // The unknowns are the logarithms of the stages' values, so the search can't make one negative.
 import extra/dual { Dual }
 import ./chain { Stage }
-import ./floors { reading_spread }
+import ./floors { Evidence, reading_spread }
 import ./least_squares { Prior, Solution, Sums }
 import ./log { Log, max_stages }
 
@@ -11,6 +11,7 @@ pub type Fit {
   pub readonly stages: List<Stage<F64>>,
   pub readonly spreads: List<Stage<F64>>,  // how far off each value may be, as a share of it
   pub readonly residuals: List<F64>,       // each stage's root mean square error, in K
+  pub readonly is_floor_assumed: List<Bool>,
   pub readonly has_converged: Bool,
 }
   claim every stage in @stages { stage.capacity > 0.0 and stage.conductance > 0.0 }
@@ -33,7 +34,9 @@ pub fn to_log(log: Log, plate_capacity: F64) -> Fit {
   if log.rows.all(row => row.kelvin[0] >= log.rows[0].kelvin[0]) { fail Problem.no_cooling }
 
   times = log.rows.map(row => Size(row.time - log.rows[0].time))
-  solution = search(log, times, priors(log, plate_capacity)) else fail Problem.out_of_range
+  evidence = List.filled_by(log.names.size, i => floors.evidence_of(log, i))
+  solution =
+    search(log, times, priors(log, plate_capacity, evidence)) else fail Problem.out_of_range
 
   stages = stages_of(solution.values.map(value => value.exp()))
   if not stages.all(stage => stage.capacity > 0.0 and stage.conductance > 0.0) {
@@ -45,6 +48,7 @@ pub fn to_log(log: Log, plate_capacity: F64) -> Fit {
     stages,
     spreads: stages_of(solution.spreads),
     residuals,
+    is_floor_assumed: evidence.map(shown => shown is :still_warm),
     has_converged: solution.has_converged,
   }
 }
@@ -60,7 +64,7 @@ const copper_knee = 65.0
 const usual_floor = 3.0
 
 // Returns the priors on the logarithms, in the order that `stages_of` reads them.
-fn priors(log: Log, plate_capacity: F64) -> List<Prior> {
+fn priors(log: Log, plate_capacity: F64, evidence: [Evidence]) -> List<Prior> {
   var priors = List<Prior>()
   for i, start in log.rows[0].kelvin {
     capacity_behind_link = plate_capacity * F64(log.names.size - i)
@@ -68,7 +72,7 @@ fn priors(log: Log, plate_capacity: F64) -> List<Prior> {
       Prior { center: plate_capacity.ln(), spread: 2.0 },
       Prior { center: copper_knee.ln(), spread: 1.0 },
       Prior { center: (capacity_behind_link / rough_lag(log, i)).ln(), spread: 3.0 },
-      floor_prior(log, i),
+      floor_prior(log, i, evidence[i]),
       Prior { center: start.ln(), spread: reading_spread },
     ])
   }
@@ -78,16 +82,16 @@ fn priors(log: Log, plate_capacity: F64) -> List<Prior> {
 
 // A floor that's left free soaks up the model's errors at the warm end, and then decides whether
 // the fridge ever gets cold. So it's only free once the log comes near it.
-fn floor_prior(log: Log, stage: Size) -> Prior {
-  if floors.level_of(log, stage) is some(level) {
-    return Prior { center: level.ln(), spread: reading_spread }
-  }
-
+fn floor_prior(log: Log, stage: Size, evidence: Evidence) -> Prior {
   // A stage that started below its floor could drag a neighbor under absolute zero.
   first = log.rows[0].kelvin[stage]
   last = log.rows[log.rows.size - 1].kelvin[stage]
   guess = min(usual_floor, min(first, last))
-  Prior { center: guess.ln(), spread: if last < 10.0 { 0.2 } else { 0.001 } }
+  match evidence {
+    :leveled_off(level) => Prior { center: level.ln(), spread: reading_spread }
+    :nearly_cold => Prior { center: guess.ln(), spread: 0.2 }
+    :still_warm => Prior { center: guess.ln(), spread: 0.001 }
+  }
 }
 
 // Estimates how many seconds a stage trails the one above it, from the first half of its fall.

@@ -3,12 +3,22 @@ import ./log { Log }
 
 pub const reading_spread = 0.02  // how far off one reading may be, as a share of it
 
+pub type Evidence =
+  | leveled_off(kelvin: F64)
+  | nearly_cold  // It's below 10 K, which is near enough to a usual floor for that to be fitted.
+  | still_warm   // Its floor has to be assumed.
+
+pub fn evidence_of(log: Log, stage: Size) -> Evidence {
+  if level_of(log, stage) is some(level) { return :leveled_off(level) }
+  if log.rows[log.rows.size - 1].kelvin[stage] < 10.0 { :nearly_cold } else { :still_warm }
+}
+
 // How far a stage that has leveled off may move from one fifth of the log to the next.
 const max_drift_of_fall = 0.05   // A stage that cools steadily moves by over 0.2 of its fall.
 const max_drift_of_level = 0.03  // Once it's cold, even brisk cooling is little beside its fall.
 
 // Returns the temperature at which a stage has leveled off, if it has.
-pub fn level_of(log: Log, stage: Size) -> F64? {
+fn level_of(log: Log, stage: Size) -> F64? {
   first = log.rows[0].kelvin[stage]
   late = log.rows[(log.rows.size - 1) * 9 / 10].kelvin[stage]
   last = log.rows[log.rows.size - 1].kelvin[stage]

@@ -60,3 +60,11 @@ test "uneven rows neither make a stall nor hide one" {
   expect level_of(log_at(gap, minute => settling(220.0, minute)), 0) is some(level)
     and level.is_near(220.0, 0.1)
 }
+
+test "a stage that's still cooling has its floor assumed unless its last reading is below 10 K" {
+  expect evidence_of(log_at(minutes_to(10), minute => 19.9 - minute), 0) == :nearly_cold
+  expect evidence_of(log_at(minutes_to(10), minute => 20.0 - minute), 0) == :still_warm
+
+  dip = log_at(minutes_to(10), minute => if minute == 2.0 { 5.0 } else { 295.0 - minute })
+  expect evidence_of(dip, 0) == :still_warm
+}

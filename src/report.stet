@@ -40,7 +40,7 @@ fn stage_table(log: Log, fit: Fit) -> Text {
       marked(stage.conductance, is_rough(spread.conductance)),
       four_digits(lag_seconds(fit.stages, i) / 3600.0),
       four_digits(stage.start),
-      four_digits(stage.floor),
+      bracketed(stage.floor, fit.is_floor_assumed[i]),
       fit.residuals[i].to_fixed(3),
     ])
   }
@@ -54,10 +54,18 @@ fn marked(value: F64, is_doubtful: Bool) -> Text {
   if is_doubtful { "~{four_digits(value)}" } else { four_digits(value) }
 }
 
+fn bracketed(value: F64, is_assumed: Bool) -> Text {
+  if is_assumed { "({four_digits(value)})" } else { four_digits(value) }
+}
+
 const poor_residual = 2.0  // K
 
 fn cautions(log: Log, fit: Fit) -> Text {
   var lines = ""
+  if fit.is_floor_assumed.has(true) {
+    lines += "Caution: floors in brackets are assumed. If one is wrong, so are the other values and any forecast.\n"
+  }
+
   has_rough_value = fit.spreads[1..].any(spread => is_rough(spread.capacity))
     or fit.spreads.any(spread => is_rough(spread.knee) or is_rough(spread.conductance))
   if has_rough_value {
