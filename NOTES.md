@@ -1,10 +1,8 @@
 # Notes
 
 ## Open questions
-- **What sets the scale?** Temperatures can't: doubling every capacity and conductance gives the same curves. So the plate's capacity at 300 K is given and not fitted.
-- **Is a cold plate enough to start condensing?** SPEC.md only says "never before". Behind a slow link the mixing chamber can still be warm, so the prediction also waits for every lower stage to stay below 10 K.
-- **Does a backwards row spoil the whole log?** Here it does. A clock that was reset, or that wrapped at midnight, makes the later rows wrong too, so nothing is fitted.
-- **Can a fridge have more than 8 stages?** The temperature state has a fixed size, and a log with more is refused.
+- **Should a plate count as leveled off while a lower stage is still falling?** Each stage is judged by itself, so it does. A healthy plate that a slow stage holds almost steady then gets too high a floor, and no condensing time, until the log is longer.
+- **Should the search start from a better guess after a deep precool?** A fall that's over within a few rows, such as 50 K to 6.5 K logged every five minutes, can leave the values far out and marked ~, which falls short of rule 6. A better guess would shift the values of other logs too.
 
 ## Rules that must always hold
 1. I'm never told to condense before the fitted pulse-tube plate stays below 4 K for the rest of the run.
@@ -17,6 +15,10 @@
 8. A floor that was assumed never looks like one that was fitted.
 
 ## Other rules
+- The plate's capacity at 300 K is given and not fitted. It sets the scale, which temperatures can't.
+- Condensing also waits for every lower stage to stay below 10 K.
+- One backwards row refuses the whole log.
+- A log with more than 8 stages is refused.
 - An assumed floor is 3 K, or the stage's first reading if that is lower.
 - A stage has fallen below 10 K only if its last reading has. An earlier dip leaves its floor assumed.
 - A value that the log says little about stays near a guess: copper's knee of 65 K, and the plate's capacity.
