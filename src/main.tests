@@ -56,6 +56,24 @@ test "a healthy run from another simulation gets its values and its time" with s
   expect_report("healthy")
 }
 
+test "a whole, healthy run gets its values and its slowest link" with scenarios {
+  set_time_limit(120s)
+  expect_report(
+    each(
+      "whole-three-stages",
+      "whole-four-stages",
+      "whole-five-stages",
+      "whole-wrong-link",
+      "whole-alike-knees",
+      "whole-precooled",
+    )
+  )
+}
+
+test "knees that are far from copper's are found" with scenarios {
+  expect_report("whole-far-knees")
+}
+
 test "each stage that's still warm and cooling has its floor in brackets" with scenarios {
   expect_report(each("first-hour", "cold-plate-only"))
 }
