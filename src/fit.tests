@@ -1,6 +1,6 @@
 import random
 import ./condensing
-import ./fridges { exact_log, hour, leaky_fridge, log_text, small_fridge }
+import ./fridges { drawn_fridge, exact_log, hour, leaky_fridge, log_text, small_fridge }
 
 fn values_of(stages: [Stage<F64>]) -> List<F64> {
   stages.flat_map(stage => [
@@ -22,6 +22,41 @@ test "an exact log gives back the fridge's values" {
   expect fit.has_converged
   expect_near(fit.stages, small_fridge(), 1e-4)
   expect fit.residuals.all(residual => residual < 1e-3)
+}
+
+// The log goes on for up to half as long again after the fridge is cold.
+fn whole_run(stages: [Stage<F64>], noise: F64, interval: Size, edit rng: random.Rng) -> Log {
+  seconds = Size(fridges.seconds_to_floors(stages) * rng.between(100, 150) / 100 + 60)
+  log.parse(
+    log_text(stages, seconds, (_, kelvin) => kelvin * (1.0 + noise * rng.normal()), interval)
+  )
+}
+
+test "any fridge's whole run gives back its values" (seed: u8) {
+  set_time_limit(120s)
+  var rng = random.new(seed)
+  stages = drawn_fridge(edit rng)
+  fit = to_log(whole_run(stages, 0.0, 60, edit rng), 4000.0)
+  expect_near(fit.stages, stages, 1e-3)
+  expect fit.has_converged and fit.residuals.all(residual => residual < 5e-4)
+}
+
+fn expect_noisy_run_near_or_marked(seed: u8, interval: Size) {
+  var rng = random.new(seed)
+  stages = drawn_fridge(edit rng)
+  fit = to_log(whole_run(stages, 0.002, interval, edit rng), 4000.0)
+  found = values_of(fit.stages)
+  spreads = values_of(fit.spreads)
+  for i, value in values_of(stages) {
+    expect found[i].is_near(value, value * 0.25) or spreads[i] > 0.25
+  }
+}
+
+// A drawn fridge is cold in two or three hours, so at a row every 20 seconds its log is still
+// shorter than a real one's at a row a minute.
+test "with noise, any fridge's whole run gives each value to 25%, or marks it" (seed: u8) {
+  set_time_limit(120s)
+  expect_noisy_run_near_or_marked(seed, 20)
 }
 
 test "a noisy thermometer shows in its own stage's residual" {

@@ -1,5 +1,6 @@
 // Made-up fridges and their logs, for the tests of several modules.
-import ./chain { Stage }
+import random
+import ./chain { Simulation, Stage }
 import ./log { Log }
 import ./timestamp
 
@@ -22,10 +23,39 @@ pub fn leaky_fridge(start: F64, floor: F64) -> List<Stage<F64>> {
   ]
 }
 
-// Logs the stages every five minutes. `read` turns a stage's temperature into its reading.
-pub fn log_text(stages: [Stage<F64>], seconds: Size, read: fn(Size, F64) -> F64) -> Text {
-  names = ["plate", "still", "mixing"]
-  times = List.filled_by(seconds / 300 + 1, i => Size(i * 300))
+// A healthy fridge at room temperature, with three to five stages and knees from 30 to 140 K. Its
+// lags are 10 to 40 minutes, which keeps the tests quick.
+pub fn drawn_fridge(edit rng: random.Rng) -> List<Stage<F64>> {
+  var capacities: List<F64> = [4000.0]
+  for _ in 1..rng.between(3, 5) { capacities.push(500.0 * 10.0.pow(rng.float())) }
+
+  var stages = List<Stage<F64>>(), floor = 2.6 + rng.float()
+  for i, capacity in capacities {
+    knee = 30.0 + 110.0 * rng.float()
+    conductance = capacities[i..].sum() / (600.0 + 1800.0 * rng.float())
+    stages.push(Stage { capacity, knee, conductance, floor, start: 295.0 })
+    floor += 0.5 * rng.float()
+  }
+
+  stages
+}
+
+pub fn seconds_to_floors(stages: [Stage<F64>]) -> Size {
+  var simulation = Simulation.new(stages)
+  lowest = stages.size - 1
+  while simulation.temperatures.kelvin[lowest] > stages[lowest].floor + 0.01 { simulation.step() }
+  simulation.elapsed
+}
+
+// Logs the stages every `interval` seconds. `read` turns a stage's temperature into its reading.
+pub fn log_text(
+  stages: [Stage<F64>],
+  seconds: Size,
+  read: fn(Size, F64) -> F64,
+  interval: Size = 300,
+) -> Text {
+  names = ["plate", "still", "mixing", "shield", "sample"]
+  times = List.filled_by(seconds / interval + 1, i => Size(i * interval))
   var text = "time,{names[..stages.size].join(",")}\n"
   chain.sample(stages, times, (index, temperatures) => {
     readings = List.filled_by(stages.size, i => "{read(i, temperatures.kelvin[i])}")
