@@ -25,15 +25,15 @@ pub data Diverged {}
 
 // The capacity is `limit * (t / hypot(t, knee))^3`. It follows a metal's Debye curve closely, and
 // has a simple integral.
-type HeatCurve<T: Float> { limit: T, knee: T }
+pub type HeatCurve<T: Float> { limit: T, knee: T }
 
-fn HeatCurve.new<T: Float>(stage: Stage<T>) -> HeatCurve<T> {
+pub fn HeatCurve.new<T: Float>(stage: Stage<T>) -> HeatCurve<T> {
   ratio = (stage.knee * stage.knee + room_kelvin * room_kelvin).sqrt() / room_kelvin
   HeatCurve { limit: stage.capacity * ratio * ratio * ratio, knee: stage.knee }
 }
 
 // Returns the heat held above absolute zero, in J, and the capacity, in J/K.
-fn HeatCurve.at<T: Float>(self, kelvin: T) -> (T, T) {
+pub fn HeatCurve.at<T: Float>(self, kelvin: T) -> (T, T) {
   hypot = (kelvin * kelvin + @knee * @knee).sqrt()
   ratio = kelvin / hypot
   rise = kelvin * kelvin / (hypot + @knee)  // This is hypot - knee, without the cancellation.
@@ -64,7 +64,7 @@ fn zeros<T: Float>() -> Temperatures<T> { Temperatures { kelvin: [T(0); max_stag
 
 // Steps lengthen as the run goes on, so that a long gap in a log costs little. They don't depend
 // on the stages, which keeps the temperatures smooth in the fitted values.
-fn step_seconds(elapsed: Size) -> Size { max(20, elapsed / 4000) }
+pub fn step_seconds(elapsed: Size) -> Size { max(20, elapsed / 4000) }
 
 const max_newton_iterations = 100
 

@@ -2,9 +2,10 @@
 //
 // The unknowns are the logarithms of the stages' values, so the search can't make one negative.
 import extra/dual { Dual }
+import ./balance
 import ./chain { Stage }
 import ./floors { Evidence, reading_spread }
-import ./least_squares { Prior, Solution, Sums }
+import ./least_squares { Prior, Solution, Sums, max_iterations, minimize }
 import ./log { Log, max_stages }
 
 pub type Fit {
@@ -35,8 +36,8 @@ pub fn to_log(log: Log, plate_capacity: F64) -> Fit {
 
   times = log.rows.map(row => Size(row.time - log.rows[0].time))
   evidence = List.filled_by(log.names.size, i => floors.evidence_of(log, i))
-  solution =
-    search(log, times, priors(log, plate_capacity, evidence)) else fail Problem.out_of_range
+  solution = search(log, times, priors(log, plate_capacity, evidence), evidence)
+    else fail Problem.out_of_range
 
   stages = stages_of(solution.values.map(value => value.exp()))
   if not stages.all(stage => stage.capacity > 0.0 and stage.conductance > 0.0) {
@@ -58,6 +59,16 @@ fn stages_of<T: Float>(values: [T]) -> List<Stage<T>> {
     own = values[i * values_per_stage..]
     Stage { capacity: own[0], knee: own[1], conductance: own[2], floor: own[3], start: own[4] }
   })
+}
+
+fn values_of(stages: [Stage<F64>]) -> List<F64> {
+  stages.flat_map(stage => [
+    stage.capacity,
+    stage.knee,
+    stage.conductance,
+    stage.floor,
+    stage.start,
+  ])
 }
 
 const copper_knee = 65.0
@@ -125,10 +136,50 @@ fn scaled<T: Float>(kelvin: T, scale: Scale) -> T {
   }
 }
 
-fn search(log: Log, times: [Size], priors: [Prior]) -> Solution? {
-  guess = priors.map(prior => prior.center)
-  near = try least_squares.minimize(guess, priors, logs => measure(log, times, logs, :warm_end))
-  least_squares.minimize(near.values, priors, logs => measure(log, times, logs, :whole_range))
+// A smaller gain in cost than this is only a different spot in the same valley.
+const clear_gain = 0.1
+
+// Searches from the priors and from the heat balance, and keeps the best fit. The balance finds
+// the right valley when the fridge is like the chain, and the priors serve when it isn't.
+fn search(log: Log, times: [Size], priors: [Prior], evidence: [Evidence]) -> Solution? {
+  centers = priors.map(prior => prior.center)
+  first = try descend(log, times, priors, centers, max_iterations)
+  starts = balanced_starts(log, times, centers, evidence)
+
+  // A poor start can creep for hundreds of steps. So these share a budget that's in proportion to
+  // the first search, and only one that's ahead after that goes on.
+  var best = copy first
+  for start in starts {
+    limit = min(first.iterations * 2 / (3 * starts.size), max_iterations)
+    other = descend(log, times, priors, start, limit) else continue
+    if other.cost < best.cost - clear_gain { best = other }
+  }
+
+  if best.has_converged or best == first { return best }
+  minimize(best.values, priors, logs => measure(log, times, logs, :whole_range))
+}
+
+fn balanced_starts(
+  log: Log,
+  times: [Size],
+  centers: [F64],
+  evidence: [Evidence],
+) -> List<List<F64>> {
+  var usual = stages_of(centers.map(center => center.exp()))
+
+  // The balance needs good floors, and a run may end too soon after its last fall to level off.
+  if not evidence.has(:still_warm) {
+    for i, edit stage in usual { stage.floor = log.rows[log.rows.size - 1].kelvin[i] }
+  }
+
+  balance.estimates(log, times, usual).map(stages => values_of(stages).map(value => value.ln()))
+}
+
+// Goes downhill from `start`, for up to `limit` iterations on each scale.
+fn descend(log: Log, times: [Size], priors: [Prior], start: [F64], limit: Size) -> Solution? {
+  near = try minimize(start, priors, logs => measure(log, times, logs, :warm_end), limit)
+  end = try minimize(near.values, priors, logs => measure(log, times, logs, :whole_range), limit)
+  Solution { ..end, iterations: near.iterations + end.iterations }
 }
 
 // Compares the chain with the log, and differentiates each residual by every unknown.

@@ -2,16 +2,6 @@ import random
 import ./condensing
 import ./fridges { drawn_fridge, exact_log, hour, leaky_fridge, log_text, small_fridge }
 
-fn values_of(stages: [Stage<F64>]) -> List<F64> {
-  stages.flat_map(stage => [
-    stage.capacity,
-    stage.knee,
-    stage.conductance,
-    stage.floor,
-    stage.start,
-  ])
-}
-
 fn expect_near(found: [Stage<F64>], truth: [Stage<F64>], share: F64) {
   values = values_of(found)
   for i, value in values_of(truth) { expect values[i].is_near(value, value * share) }
@@ -57,6 +47,10 @@ fn expect_noisy_run_near_or_marked(seed: u8, interval: Size) {
 test "with noise, any fridge's whole run gives each value to 25%, or marks it" (seed: u8) {
   set_time_limit(120s)
   expect_noisy_run_near_or_marked(seed, 20)
+}
+
+test "a short, noisy run gets its values even if a wrong knee balances its heat best" {
+  expect_noisy_run_near_or_marked(each(16, 19, 140), 60)
 }
 
 test "a noisy thermometer shows in its own stage's residual" {

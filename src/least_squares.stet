@@ -37,6 +37,8 @@ pub fn Sums.add(edit self, residual: F64, slopes: [F64]) {
 pub data Solution {
   values: List<F64>,
   spreads: List<F64>,  // how far off each value may be, as a standard deviation
+  cost: F64,
+  iterations: Size,
   has_converged: Bool,
 }
 
@@ -46,31 +48,38 @@ const evidence = 100.0
 // This keeps the logarithm finite when the fit is perfect.
 const least_mean_square = 1e-10
 
-const max_iterations = 300
+pub const max_iterations = 300
 const max_damping = 1e12
 const max_move = 1.0  // for one unknown in one step
 const negligible_gain = 1e-3
 
 // `measure` returns none where the model can't be evaluated, and so does this if that's so at
 // `start`.
-pub fn minimize(start: [F64], priors: [Prior], measure: fn([F64]) -> Sums?) -> Solution? {
+pub fn minimize(
+  start: [F64],
+  priors: [Prior],
+  measure: fn([F64]) -> Sums?,
+  limit: Size = max_iterations,
+) -> Solution? {
   var best = try Point.of(start, try measure(start), priors)
   var damping = 1.0
-  for _ in 0..max_iterations {
+  for iteration in 1..=limit {
     trial = improved(best, damping, priors, measure)
     if trial is some(better) {
       // A heavily damped step is short, so its small gain doesn't show that the search is over.
       is_done = best.cost - better.cost < negligible_gain and damping <= 1.0
       best = better
-      if is_done { return best.solution(has_converged: true) }
+      if is_done { return best.solution(iteration, has_converged: true) }
       damping /= 4.0
     } else {
       damping *= 8.0
-      if damping > max_damping { return best.solution(has_converged: true) }
+      if damping > max_damping or best.is_settled() {
+        return best.solution(iteration, has_converged: true)
+      }
     }
   }
 
-  best.solution(has_converged: false)
+  best.solution(limit, has_converged: false)
 }
 
 // The cost at some values, with half its gradient and the lower triangle of half its curvature.
@@ -96,16 +105,23 @@ fn Point.of(values: [F64], sums: Sums, priors: [Prior]) -> Point? {
   Point { values, cost, gradient, curvature }
 }
 
+// Whether even a barely damped step promises next to nothing, so that shorter ones needn't be
+// tried.
+fn Point.is_settled(self) -> Bool {
+  step = solve(cholesky(@curvature, 1.0) else return false, @gradient)
+  List.filled_by(step.size, i => step[i] * @gradient[i]).sum() < negligible_gain
+}
+
 // The variances are the diagonal of the curvature's inverse. If rounding has left it without one,
 // nothing is known about them.
-fn Point.solution(self, has_converged: Bool) -> Solution {
+fn Point.solution(self, iterations: Size, has_converged: Bool) -> Solution {
   factor = cholesky(@curvature, 0.0)
   spreads = List.filled_by(@values.size, i => {
     unit = List.filled_by(@values.size, j => if j == i { 1.0 } else { 0.0 })
     solve(factor else return F64.infinity(), unit)[i].sqrt()
   })
 
-  Solution { values: @values, spreads, has_converged }
+  Solution { values: @values, spreads, cost: @cost, iterations, has_converged }
 }
 
 // Returns where one step leads, if the cost is lower there.

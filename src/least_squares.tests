@@ -34,6 +34,18 @@ test "an unknown with no effect stays at its prior" {
   expect solution.spreads[2] == 1.0 and solution.spreads[0] < 1e-3
 }
 
+test "a search that's cut short says so" {
+  solution =
+    minimize([0.0, 0.0], [vague, vague], values => decay(values), 2) else panic("no solution")
+  expect solution.iterations == 2 and not solution.has_converged
+}
+
+test "a search that starts at the answer stops at once" {
+  priors = [Prior { center: 5.0, spread: 1.0 }, Prior { center: 0.7, spread: 1.0 }]
+  solution = from_priors(priors, values => decay(values)) else panic("no solution")
+  expect solution.iterations == 1 and solution.has_converged
+}
+
 test "the search stays where the model can be evaluated" {
   solution = from_priors([vague, vague], values => if values[0] < 4.0 {
     decay(values)
