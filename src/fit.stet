@@ -150,7 +150,7 @@ fn search(log: Log, times: [Size], priors: [Prior], evidence: [Evidence]) -> Sol
   // the first search, and only one that's ahead after that goes on.
   var best = copy first
   for start in starts {
-    limit = min(first.iterations * 2 / (3 * starts.size), max_iterations)
+    limit = (first.iterations / (2 * starts.size)).clamp(2, max_iterations)
     other = descend(log, times, priors, start, limit) else continue
     if other.cost < best.cost - clear_gain { best = other }
   }

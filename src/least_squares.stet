@@ -52,6 +52,7 @@ pub const max_iterations = 300
 const max_damping = 1e12
 const max_move = 1.0  // for one unknown in one step
 const negligible_gain = 1e-3
+const rounding_gain = 1e-8
 
 // `measure` returns none where the model can't be evaluated, and so does this if that's so at
 // `start`.
@@ -105,11 +106,10 @@ fn Point.of(values: [F64], sums: Sums, priors: [Prior]) -> Point? {
   Point { values, cost, gradient, curvature }
 }
 
-// Whether even a barely damped step promises next to nothing, so that shorter ones needn't be
-// tried.
+// Whether the gain that a step promises is lost in rounding, so shorter ones needn't be tried.
 fn Point.is_settled(self) -> Bool {
   step = solve(cholesky(@curvature, 1.0) else return false, @gradient)
-  List.filled_by(step.size, i => step[i] * @gradient[i]).sum() < negligible_gain
+  List.filled_by(step.size, i => step[i] * @gradient[i]).sum() < rounding_gain
 }
 
 // The variances are the diagonal of the curvature's inverse. If rounding has left it without one,
