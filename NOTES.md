@@ -1,8 +1,7 @@
 # Notes
 
 ## Open questions
-- **Should a plate count as leveled off while a lower stage is still falling?** Each stage is judged by itself, so it does. A healthy plate that a slow stage holds almost steady then gets too high a floor, and no condensing time, until the log is longer.
-- **Should the search start from a better guess after a deep precool?** A fall that's over within a few rows, such as 50 K to 6.5 K logged every five minutes, can leave the values far out and marked ~, which falls short of rule 6. A better guess would shift the values of other logs too.
+- **Should the chain move in finer steps?** It steps 20 seconds at a time, and the owner's cases only get residuals of 0.000 that way. A real fridge cools smoothly. On noiseless whole runs from a simulation with 1-second steps, 5 in 100 had an unmarked value 25 to 55% out, which falls short of rule 6 if "the chain" means the smooth one. With 0.2% noise, none did. Finer steps would move the values of every case.
 
 ## Rules that must always hold
 1. I'm never told to condense before the fitted pulse-tube plate stays below 4 K for the rest of the run.
@@ -10,7 +9,7 @@
 3. Every fitted capacity and conductance is positive.
 4. A timestamp is accepted only as hours, minutes and seconds, with minutes and seconds under 60, and means exactly that many seconds.
 5. A row whose time goes backwards is rejected, and the message names its line.
-6. If my fridge behaves like the chain, the fit finds its values. If it doesn't, the residuals show that. The limit is an assumed floor: a heat leak may not show until the log levels off, and until then the values can be wrong with small residuals.
+6. If my fridge behaves like the chain, a whole run's log from room temperature gives me its values, even with knees far from copper's. If it doesn't, the residuals show that. A log that ends sooner may rest on an assumed floor: a heat leak may not show until the log levels off, and until then the values can be wrong with small residuals. After a precool to 80 K or below, a fall may be too quick to settle the values, even unmarked ones. README.md gives the other limits.
 7. If my log shows that the plate has leveled off well above 4 K, I'm given no condensing time.
 8. A floor that was assumed never looks like one that was fitted.
 
