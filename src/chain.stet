@@ -74,6 +74,8 @@ const newton_tolerance = 1e-6
 // Takes one backward Euler step in the stages' heat. A cold stage's capacity is so small that an
 // explicit step would blow up, and a higher-order one could dip below a floor.
 pub fn Simulation.step<T: Float>(edit self) {
+  claim if succeeds { @elapsed > old @elapsed }
+
   seconds = step_seconds(@elapsed)
   heat_before = List.filled_by(@stages.size, i => @curves[i].at(@temperatures.kelvin[i]).0)
 
@@ -97,6 +99,30 @@ pub fn Simulation.step<T: Float>(edit self) {
   }
 
   fail Diverged {}
+}
+
+// The simulation after `count` steps, if none of them diverges.
+pub spec fn after_steps(stages: [Stage<F64>], count: Int) -> Simulation<F64>? {
+  if count <= 0 { started(stages) } else { stepped(try after_steps(stages, count - 1)) }
+}
+
+pub proof fn steps_are_in_order(stages: [Stage<F64>], earlier: Int, later: Int) {
+  claim if 0 <= earlier < later and after_steps(stages, later) is some(second) {
+    after_steps(stages, earlier) is some(first) and first.elapsed < second.elapsed
+  }
+
+  if 0 <= earlier < later - 1 { steps_are_in_order(stages, earlier, later - 1) }
+}
+
+// These two let a spec function run the simulation.
+fn started(stages: [Stage<F64>]) -> Simulation<F64>? {
+  if 1 <= stages.size <= max_stages { Simulation.new(stages) } else { none }
+}
+
+fn stepped(simulation: Simulation<F64>) -> Simulation<F64>? {
+  var next = copy simulation
+  next.step() catch Diverged(_) { return none }
+  next
 }
 
 // Returns what to subtract from `guess` so that the heat each stage loses is what its links carry

@@ -1,6 +1,6 @@
 // Predicts when the mixture may start condensing. All times are on the log's clock, in seconds.
 import ./chain { Simulation, Stage }
-import ./log { Log }
+import ./log { Log, max_stages }
 
 pub const plate_limit = 4.0
 pub const lower_stage_limit = 10.0
@@ -23,8 +23,48 @@ pub fn limit_of(stage: Int) -> F64 {
 pub fn predict(stages: [Stage<F64>], log: Log) -> Prediction {
   require not log.rows.is_empty()
 
+  spec log_start = log.rows[0].time
+  spec log_end = log.rows[log.rows.size - 1].time
+
+  // From the predicted time until a year after the log ends, the fitted plate is below 4 K at every
+  // step.
+  claim if succeeds and result is :at(time) {
+    every count: Size {
+      if chain.after_steps(stages, count) is some(step) {
+        step.temperatures.kelvin[0] < 4.0
+          or log_start + step.elapsed < time
+          or log_start + step.elapsed > log_end + 365 * 24 * 3600
+      }
+    }
+  }
+
+  // Every row that has the plate at 4 K or above comes before the predicted time.
+  claim if succeeds and result is :at(time) {
+    every row in log.rows { row.kelvin[0] < 4.0 or row.time < time }
+  }
+
+  // All that `decide` claims holds of the whole fitted run and the whole log.
+  claim if fitted_run(stages, log_start, log_end) returns run {
+    succeeds and result == decide(run, samples_of(log))
+  }
+
   logged = samples_of(log)
-  decide(fitted_run(stages, logged[0].time, logged[logged.size - 1].time), logged)
+  fitted = fitted_run(stages, logged[0].time, logged[logged.size - 1].time)
+
+  // A step is either in the run, or over a year after the log.
+  prove every count: Size {
+    if chain.after_steps(stages, count) is some(step) {
+      if count < fitted.size {
+        is_step(fitted[count], stages, count, log_start)
+      } else {
+        log_start + step.elapsed > log_end + 365 * 24 * 3600
+      }
+    }
+  } by {
+    chain.steps_are_in_order(stages, fitted.size - 1, count)
+  }
+
+  decide(fitted, logged)
 }
 
 // Returns the time of the log's last row that has a stage too warm, and that stage.
@@ -37,19 +77,43 @@ pub fn last_warm_reading(log: Log) -> (Size, Size)? {
 }
 
 fn samples_of(log: Log) -> List<Sample> {
+  claim result.size == log.rows.size
+  claim every i, row in log.rows {
+    result[i].time == row.time and identical(result[i].kelvin, row.kelvin)
+  }
+
   log.rows.map(row => Sample { time: row.time, kelvin: row.kelvin })
 }
 
 // Returns every step of the simulation. The curve between two steps is straight, so it's below a
 // limit wherever both of them are.
 fn fitted_run(stages: [Stage<F64>], log_start: Size, log_end: Size) -> List<Sample> {
+  claim if succeeds { is_whole_run(result, stages, log_start, log_end) }
+
   var simulation = Simulation.new(stages), run = List<Sample>()
   loop {
+    invariant chain.after_steps(stages, run.size) is some(now) and identical(now, simulation)
+    invariant every i, sample in run { is_step(sample, stages, i, log_start) }
+
     time = log_start + simulation.elapsed
     run.push(Sample { time, kelvin: copy simulation.temperatures.kelvin[..stages.size] })
     if time >= log_end + forecast_seconds { return run }
     simulation.step()
   }
+}
+
+spec fn is_step(sample: Sample, stages: [Stage<F64>], count: Int, log_start: Int) -> Bool {
+  chain.after_steps(stages, count) is some(simulation)
+    and sample.time == log_start + simulation.elapsed
+    and sample.kelvin.size == stages.size <= max_stages
+    and identical(sample.kelvin, simulation.temperatures.kelvin[..stages.size])
+}
+
+// The run has every step in order, from the first until a year after the log ends.
+spec fn is_whole_run(run: [Sample], stages: [Stage<F64>], log_start: Int, log_end: Int) -> Bool {
+  (every count, sample in run { is_step(sample, stages, count, log_start) })
+    and run.size > 0
+    and run[run.size - 1].time >= log_end + 365 * 24 * 3600
 }
 
 spec fn is_cold(sample: Sample) -> Bool {

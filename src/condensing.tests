@@ -49,3 +49,44 @@ test "a stage that levels off too warm is named" {
   stages[stage].floor = if stage == 0 { 4.1 } else { 10.1 }
   expect predict(stages, exact_log(stages, hour)) == :stays_warm(stage)
 }
+
+fn stage_from(start: F64, floor: F64) -> Stage<F64> {
+  Stage { capacity: 4000.0, knee: 1e-6, conductance: 1.0, floor, start }
+}
+
+test "a plate that's cold when the log ends, and warms for good later, gets no time" {
+  expect predict([stage_from(3.5, 4.5)], log.parse("t,plate\n0:00:00,3.5")) == :stays_warm(0)
+}
+
+test "a plate that the stage below warms again after the log ends has to get cold a second time" {
+  stages = [stage_from(3.5, 3.0), stage_from(9.9, 3.0)]
+  :at(time) = predict(stages, log.parse("t,plate,still\n0:00:00,3.5,9.9")) else panic("no time")
+
+  var kelvin = List<F64>()
+  chain.sample(
+    stages,
+    [60, max(time - 20, 60), max(time, 60)],
+    (_, at) => kelvin.push(at.kelvin[0]),
+  )
+  expect kelvin[0] < 4.0 and kelvin[1] >= 4.0 and kelvin[2] < 4.0
+}
+
+test "the fit is followed for a year past the log's last row" {
+  // This plate crosses 4 K after 500 days.
+  lag = 500.0 * 24.0 * 3600.0 / 292.0.ln()
+  stage = Stage { ..stage_from(295.0, 3.0), conductance: 4000.0 / lag }
+  expect predict([stage], log.parse("t,plate\n0:00:00,295\n{130 * 24}:00:00,70")) == :stays_warm(0)
+  expect predict([stage], log.parse("t,plate\n0:00:00,295\n{140 * 24}:00:00,60")) is :at(time)
+    and time / (24 * hour) == 500
+}
+
+type Minute = Int where 0 <= it < 3 * 24 * 60
+
+test "one warm reading holds the time back, wherever it is in a long log" (warm: Minute) {
+  rows = List.filled_by(3 * 24 * 60 + 1, minute => {
+    "{minute / 60}:{minute % 60}:0,{if minute == warm { 4.0 } else { 3.0 }}\n"
+  })
+
+  run = log.parse("t,plate\n" + rows.join(""))
+  expect predict([stage_from(3.0, 3.0)], run) is :at(time) and warm * 60 < time < warm * 60 + 65
+}
