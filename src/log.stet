@@ -44,12 +44,102 @@ fn describe(problem: Problem) -> LogLine {
   }
 }
 
+// The CSV reader once it's at the text's record number `index`. The header is number 0.
+spec fn record(text: Str, index: Int) -> csv.Reader? {
+  advanced(try if index <= 0 { opened(text) } else { record(text, index - 1) })
+}
+
+// These two let a spec function run the reader.
+fn opened(text: Str) -> csv.Reader? { csv.reader(text, ',') }
+
+fn advanced(reader: csv.Reader) -> csv.Reader? {
+  var next = copy reader
+  has_row = next_row(edit next) catch BadLine(_) { return none }
+  if has_row { next } else { none }
+}
+
+// The seconds that a record's first cell stands for.
+spec fn time_of(text: Str, index: Int) -> Int? {
+  cells = (try record(text, index)).row
+  timestamp.meaning((try cells.first()).trim())
+}
+
+spec fn has_header(text: Str) -> Bool {
+  record(text, 0) is some(header)
+    and 2 <= header.row.size <= 1 + max_stages
+    and time_of(text, 0) is none
+}
+
+spec fn is_well_formed(text: Str, index: Int) -> Bool {
+  record(text, 0) is some(header)
+    and record(text, index) is some(reader)
+    and reader.row.size == header.row.size
+    and time_of(text, index) is not none
+    and every i in 1..reader.row.size { parse_kelvin(reader.row[i]) is not none }
+}
+
+spec fn goes_back(text: Str, index: Int) -> Bool {
+  index >= 2
+    and time_of(text, index - 1) is some(previous)
+    and time_of(text, index) is some(time)
+    and time < previous
+}
+
+// The record goes backwards, and nothing else is wrong with it or with any before it.
+spec fn is_first_fault(text: Str, index: Int) -> Bool {
+  goes_back(text, index)
+    and has_header(text)
+    and (every i in 1..=index { is_well_formed(text, i) })
+    and every i in 1..index { not goes_back(text, i) }
+}
+
+spec fn starts_on(text: Str, index: Int, line: Int) -> Bool {
+  record(text, index) is some(reader) and reader.line == line
+}
+
 pub fn parse(text: Str) -> Log {
+  // An accepted log has a row for every record after the header, at exactly that record's time.
+  claim if succeeds {
+    record(text, result.rows.size + 1) is none
+      and every i, row in result.rows { time_of(text, i + 1) is some(time) and time == row.time }
+  }
+
+  // A row that goes backwards is refused with its own line, and no other row is refused for that.
+  claim every index: Size {
+    if is_first_fault(text, index) {
+      fails BadLine { line, problem: :backwards(_, _) } and starts_on(text, index, line)
+    }
+  }
+
+  claim if fails BadLine { line, problem: :backwards(_, _) } {
+    any index: Size { goes_back(text, index) and starts_on(text, index, line) }
+  }
+
   var reader = csv.reader(text, ',')
   if not next_row(edit reader) { fail BadLine { line: 1, problem: :no_header } }
 
   var log = from_header(reader.row, reader.line)
-  while next_row(edit reader) { log.add(parse_row(reader.row, reader.line), reader.line) }
+  while next_row(edit reader) {
+    invariant record(text, log.rows.size) is some(current) and identical(current, reader)
+    invariant every i, kept in log.rows { time_of(text, i + 1) is some(time) and time == kept.time }
+    invariant every i in 1..=log.rows.size { not goes_back(text, i) }
+    invariant every index: Size {
+      if is_first_fault(text, index) {
+        index > log.rows.size and is_well_formed(text, log.rows.size + 1)
+      }
+    }
+
+    spec next = log.rows.size + 1
+    prove starts_on(text, next, reader.line)
+    row = parse_row(reader.row, reader.line)
+    prove time_of(text, next) is some(time) and time == row.time
+    prove goes_back(text, next) == (log.rows.last() is some(previous) and row.time < previous.time)
+    prove every index: Size {
+      if is_first_fault(text, index) and goes_back(text, next) { index == next }
+    }
+
+    log.add(row, reader.line)
+  }
 
   log
 }
@@ -83,9 +173,9 @@ fn parse_kelvin(cell: Str) -> F64? {
 
 fn Log.add(edit self, take row: Row, line: Size) {
   spec is_complete = (old row).kelvin.size == (old @names).size
-  spec goes_back = (old @rows).any(earlier => earlier.time > (old row).time)
-  claim fails == (goes_back or not is_complete)
-  claim if is_complete and goes_back {
+  spec is_earlier = (old @rows).any(earlier => earlier.time > (old row).time)
+  claim fails == (is_earlier or not is_complete)
+  claim if is_complete and is_earlier {
     fails BadLine { line: named, problem: :backwards(_, _) } and named == line
   }
 

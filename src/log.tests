@@ -44,6 +44,16 @@ test "the first backwards row is the one that's named" (rows: List<(u8, Bool)>) 
   }
 }
 
+test "one second backwards is named by its line, however the lines before it end" {
+  newline = each("\n", "\r\n")
+  (header, header_lines) =
+    each(("t,a", 1), ("\u{feff}t,a", 1), ("\n\nt,a", 3), ("t,\"4 K\nplate\"", 2))
+  (first, first_lines) = each(("0:01:00,9", 1), ("0:01:00,\"9\n\"", 2), ("\n0:01:00,9\n", 3))
+  text = "{header}\n{first}\n0:00:59,8\nnot a row".replace("\n", newline)
+  expect complaint(text)
+    == "line {header_lines + first_lines + 1}: the time goes backwards, from 0:01:00 to 0:00:59"
+}
+
 test "a bad header is refused" {
   expect parse(each("", "\n", "0:00:00,295\n")) fails BadLine { line: 1, problem: :no_header }
   expect parse("time\tplate\n") fails BadLine { line: 1, problem: :no_stages }

@@ -10,7 +10,7 @@ spec fn is_number(field: [u8]) -> Bool {
 }
 
 // The seconds that a text stands for, if it's a timestamp.
-spec fn meaning(text: [u8]) -> Int? {
+pub spec fn meaning(text: [u8]) -> Int? {
   (hours, some(rest)) = text.cut(':') else return none
   (minutes, some(seconds)) = rest.cut(':') else return none
   if not (is_number(hours) and is_number(minutes) and is_number(seconds)) { return none }
