@@ -19,6 +19,20 @@ data Options {
 
 Options is cli.Cli { log as "LOG", plate_capacity as "--plate-capacity J_PER_K" }
 
+// Apart from the help, all that's printed is the report on the parsed log, with that log's fit and
+// the time that they predict.
+claim never uses Stdout except [io.write_stdout, cli.read, cli.report]
+
+claim before io.write_stdout(output) {
+  any log.parse(_) returned readings {
+    any fit.to_log(fitted_to, _) returned fitted {
+      identical(fitted_to, readings)
+        and condensing.predict(fitted.stages, readings) returns prediction
+        and output == report.text(readings, fitted, prediction)
+    }
+  }
+}
+
 fn run(options: Options) -> Text {
   // A logger may name its columns in an old encoding, and that's no reason to refuse its numbers.
   text = io.reader_or_stdin(options.log?.path()).read_all().utf8_lossy()

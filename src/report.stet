@@ -8,6 +8,8 @@ import ./log { Log }
 import ./timestamp
 
 pub fn text(log: Log, fit: Fit, prediction: Prediction) -> Text {
+  claim result.ends_with(verdict(log, prediction))
+
   first = timestamp.format(log.rows[0].time)
   last = timestamp.format(log.rows[log.rows.size - 1].time)
   var report = "Fitted {log.rows.size} rows, from {first} to {last}.\n\n"
@@ -97,6 +99,13 @@ fn slowest_link(stages: [Stage<F64>]) -> Size? {
 }
 
 fn verdict(log: Log, prediction: Prediction) -> Text {
+  claim if prediction is :at(time) {
+    result == "Condensing may start at {timestamp.format(time)}.\n"
+      or result.starts_with("Condensing may start at {timestamp.format(time)}, ")
+  } else {
+    result.starts_with("No condensing time: ")
+  }
+
   log_end = log.rows[log.rows.size - 1].time
   match prediction {
     :at(time) if time > log_end => "Condensing may start at {timestamp.format(time)}, which is {timestamp.format(time - log_end)} after the log ends.\n"

@@ -36,5 +36,7 @@ pub fn parse(text: [u8]) -> Seconds? {
 }
 
 pub fn format(time: Size) -> Text {
+  claim if time < (max_hours + 1) * 3600 { meaning(result) is some(meant) and meant == time }
+
   "{time / 3600}:{(time / 60 % 60).zero_pad(2)}:{(time % 60).zero_pad(2)}"
 }
