@@ -31,6 +31,13 @@ type Number = Dual<F64, max_unknowns>
 // Temperatures only show the ratios of capacities and conductances, so `plate_capacity`, in J/K at
 // room temperature, sets their scale.
 pub fn to_log(log: Log, plate_capacity: F64) -> Fit {
+  claim if succeeds {
+    result.is_floor_assumed.size == log.names.size
+      and every i, is_assumed in result.is_floor_assumed {
+        is_assumed == (floors.evidence_of(log, i) is :still_warm)
+      }
+  }
+
   if log.rows.chunks_by(row => row.time).size <= values_per_stage { fail Problem.too_short }
   if log.rows.all(row => row.kelvin[0] >= log.rows[0].kelvin[0]) { fail Problem.no_cooling }
 

@@ -54,7 +54,7 @@ pub fn log_text(
   read: fn(Size, F64) -> F64,
   interval: Size = 300,
 ) -> Text {
-  names = ["plate", "still", "mixing", "shield", "sample"]
+  names = ["plate", "still", "mixing", "shield", "sample", "filter", "mount", "probe"]
   times = List.filled_by(seconds / interval + 1, i => Size(i * interval))
   var text = "time,{names[..stages.size].join(",")}\n"
   chain.sample(stages, times, (index, temperatures) => {

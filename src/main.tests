@@ -97,6 +97,18 @@ test "a warm reading late in the log holds the time back, and is pointed out" wi
   })
 }
 
+test "a fit that was still improving when it stopped gets a caution" with scenarios {
+  // One reading of the fall can't settle both a knee and a conductance, so the search only creeps.
+  input = "t,plate\n0:00:00,295\n0:15:00,166.615\n"
+    + List.filled_by(15, i => "{(i + 2) / 4}:{(i + 2) % 4 * 15}:00,4.5\n").join("")
+  with_tool(() => {
+    expect run_command("", input: input).stdout.lines().last_items(2) == [
+      "Caution: the fit was still improving when it stopped.",
+      "No condensing time: in the fit, plate doesn't settle below 4 K within a year.",
+    ]
+  })
+}
+
 test "a bad log is refused, and nothing is printed" with scenarios {
   with_tool(() => {
     expect run_command("", input: "t,a\n0:02:00,9\n0:01:00,8\n")

@@ -8,7 +8,8 @@ import ./log { Log }
 import ./timestamp
 
 pub fn text(log: Log, fit: Fit, prediction: Prediction) -> Text {
-  claim result.ends_with(verdict(log, prediction))
+  claim result.contains(stage_table(log, fit))
+  claim result.ends_with(cautions(log, fit) + verdict(log, prediction))
 
   first = timestamp.format(log.rows[0].time)
   last = timestamp.format(log.rows[log.rows.size - 1].time)
@@ -28,26 +29,41 @@ pub fn text(log: Log, fit: Fit, prediction: Prediction) -> Text {
   report + cautions(log, fit) + verdict(log, prediction)
 }
 
+// A floor is in brackets if it was assumed, and is otherwise a bare number.
+spec fn shows_floor(cell: Str, fit: Fit, index: Size) -> Bool {
+  digits = four_digits(fit.stages[index].floor)
+  cell == if fit.is_floor_assumed[index] { "({digits})" } else { digits }
+}
+
 fn stage_table(log: Log, fit: Fit) -> Text {
+  claim any unicode.format_table(cells, _) returned table {
+    result == table
+      and cells.size == 2 + fit.stages.size
+      and cells[0][6] == "floor"
+      and every i in 0..fit.stages.size { shows_floor(cells[2 + i][6], fit, i) }
+  }
+
   var rows: List<List<Text>> = [
     ["stage", "capacity", "knee", "conductance", "lag", "start", "floor", "residual"],
     ["", "J/K", "K", "W/K", "h", "K", "K", "K rms"],
   ]
-  for i, stage in fit.stages {
-    spread = fit.spreads[i]
-    rows.push([
-      name(log, i),
-      marked(stage.capacity, i > 0 and is_rough(spread.capacity)),
-      marked(stage.knee, is_rough(spread.knee)),
-      marked(stage.conductance, is_rough(spread.conductance)),
-      four_digits(lag_seconds(fit.stages, i) / 3600.0),
-      four_digits(stage.start),
-      bracketed(stage.floor, fit.is_floor_assumed[i]),
-      fit.residuals[i].to_fixed(3),
-    ])
-  }
-
+  rows += List.filled_by(fit.stages.size, i => stage_row(log, fit, i))
   unicode.format_table(rows, [:left, :right, :right, :right, :right, :right, :right, :right])
+}
+
+fn stage_row(log: Log, fit: Fit, index: Size) -> List<Text> {
+  stage = fit.stages[index]
+  spread = fit.spreads[index]
+  [
+    name(log, index),
+    marked(stage.capacity, index > 0 and is_rough(spread.capacity)),
+    marked(stage.knee, is_rough(spread.knee)),
+    marked(stage.conductance, is_rough(spread.conductance)),
+    four_digits(lag_seconds(fit.stages, index) / 3600.0),
+    four_digits(stage.start),
+    bracketed(stage.floor, fit.is_floor_assumed[index]),
+    fit.residuals[index].to_fixed(3),
+  ]
 }
 
 fn is_rough(spread: F64) -> Bool { not (spread <= 0.25) }
@@ -62,11 +78,15 @@ fn bracketed(value: F64, is_assumed: Bool) -> Text {
 
 const poor_residual = 2.0  // K
 
+const floor_caution = "Caution: floors in brackets are assumed. If one is wrong, so are the other values and any forecast.\n"
+const stopped_caution = "Caution: the fit was still improving when it stopped.\n"
+
 fn cautions(log: Log, fit: Fit) -> Text {
+  claim if fit.is_floor_assumed.has(true) { result.starts_with(floor_caution) }
+  claim if not fit.has_converged { result.ends_with(stopped_caution) }
+
   var lines = ""
-  if fit.is_floor_assumed.has(true) {
-    lines += "Caution: floors in brackets are assumed. If one is wrong, so are the other values and any forecast.\n"
-  }
+  if fit.is_floor_assumed.has(true) { lines += floor_caution }
 
   has_rough_value = fit.spreads[1..].any(spread => is_rough(spread.capacity))
     or fit.spreads.any(spread => is_rough(spread.knee) or is_rough(spread.conductance))
@@ -80,9 +100,7 @@ fn cautions(log: Log, fit: Fit) -> Text {
     }
   }
 
-  if not fit.has_converged {
-    lines += "Caution: the fit was still improving when it stopped.\n"
-  }
+  if not fit.has_converged { lines += stopped_caution }
 
   lines
 }

@@ -63,7 +63,7 @@ test "a stage that the fit can't follow is named" {
 type FloorKelvin = Int where 12 <= it <= 270
 type Rows = Int where 6 <= it <= 60
 
-const floor_caution = "Caution: floors in brackets are assumed. If one is wrong, so are the other values and any forecast."
+const assumed_floors_line = "Caution: floors in brackets are assumed. If one is wrong, so are the other values and any forecast."
 
 // These fridges never get near 3 K, so a floor down there can only be the assumed one.
 test "wherever a log ends, just the floors that were assumed are in brackets" (
@@ -87,6 +87,31 @@ test "wherever a log ends, just the floors that were assumed are in brackets" (
 
   caution_lines = lines.filter(line => line.starts_with("Caution"))
   has_brackets = cells.any(cell => cell.starts_with("("))
-  expect caution_lines.count(line => line == floor_caution) == if has_brackets { 1 } else { 0 }
-  expect not has_brackets or caution_lines[0] == floor_caution
+  expect caution_lines.count(line => line == assumed_floors_line)
+    == if has_brackets { 1 } else { 0 }
+  expect not has_brackets or caution_lines[0] == assumed_floors_line
+}
+
+test "in the longest chain, every floor below a weak link is in brackets, and none above it" {
+  set_time_limit(120s)
+  weak = each(0, 3, 7, 8)
+  stages = List.filled_by(log.max_stages, i => {
+    conductance = if i == weak { 0.01 } else { 16.0 }
+    Stage { capacity: 1000.0, knee: 65.0, conductance, floor: 20.0, start: 295.0 }
+  })
+
+  lines = report_on(log_text(stages, 2 * hour, (_, kelvin) => kelvin)).lines().map(line => "{line}")
+  for i, line in lines[4..12] {
+    cell = line.words().list()[6]
+    expect (cell.starts_with("(") and cell.ends_with(")")) == (i >= weak)
+  }
+
+  expect lines.has(assumed_floors_line) == (weak < 8)
+}
+
+test "a floor that loses its brackets below 10 K is really fitted" {
+  // The log ends with the stage at about 9 K, and still falling.
+  stages = [Stage { capacity: 4000.0, knee: 1.0, conductance: 2.0, floor: 5.0, start: 295.0 }]
+  printed = report_on(log_text(stages, 8700, (_, kelvin) => kelvin))
+  expect printed.lines()[4].words().list()[6] == "5.000"
 }
