@@ -1,5 +1,6 @@
 import random
 import ./condensing
+import ./plain_chain
 import ./fridges { drawn_fridge, exact_log, hour, leaky_fridge, log_text, small_fridge }
 
 fn expect_near(found: [Stage<F64>], truth: [Stage<F64>], share: F64) {
@@ -133,6 +134,19 @@ fn unchained_log(floor: F64, hours: Size) -> Log {
   }
 
   log.parse(text)
+}
+
+test "the residuals are how far the fitted values leave each stage from its log" {
+  run = unchained_log(each(3.0, 45.0), each(1, 5))
+  fit = to_log(run, 4000.0)
+  steps = plain_chain.cool(fit.stages, 5 * hour)
+  for i, residual in fit.residuals {
+    squares = run.rows.sum(row => {
+      (steps[row.time / plain_chain.step_seconds][i] - row.kelvin[i]).powi(2)
+    })
+
+    expect residual.is_near((squares / F64(run.rows.size)).sqrt(), 1e-6)
+  }
 }
 
 test "a poor fit doesn't move the floors of a fridge that's still warm" {

@@ -1,7 +1,8 @@
 // Made-up fridges and their logs, for the tests of several modules.
 import random
-import ./chain { Simulation, Stage }
+import ./chain { Stage }
 import ./log { Log }
+import ./plain_chain { step_seconds }
 import ./timestamp
 
 pub const hour = 3600
@@ -41,26 +42,30 @@ pub fn drawn_fridge(edit rng: random.Rng) -> List<Stage<F64>> {
 }
 
 pub fn seconds_to_floors(stages: [Stage<F64>]) -> Size {
-  var simulation = Simulation.new(stages)
   lowest = stages.size - 1
-  while simulation.temperatures.kelvin[lowest] > stages[lowest].floor + 0.01 { simulation.step() }
-  simulation.elapsed
+  steps = plain_chain.cool_to_floors(stages)
+      .find_where(kelvin => kelvin[lowest] <= stages[lowest].floor + 0.01)
+    else panic("the last step is nearer than that")
+  steps * step_seconds
 }
 
-// Logs the stages every `interval` seconds. `read` turns a stage's temperature into its reading.
+// Logs the stages every `interval` seconds, by the tests' own simulation. `read` turns a stage's
+// temperature into its reading.
 pub fn log_text(
   stages: [Stage<F64>],
   seconds: Size,
   read: fn(Size, F64) -> F64,
   interval: Size = 300,
 ) -> Text {
+  require interval % step_seconds == 0
+
   names = ["plate", "still", "mixing", "shield", "sample", "filter", "mount", "probe"]
-  times = List.filled_by(seconds / interval + 1, i => Size(i * interval))
+  steps = plain_chain.cool(stages, seconds)
   var text = "time,{names[..stages.size].join(",")}\n"
-  chain.sample(stages, times, (index, temperatures) => {
-    readings = List.filled_by(stages.size, i => "{read(i, temperatures.kelvin[i])}")
-    text += "{timestamp.format(times[index])},{readings.join(",")}\n"
-  })
+  for time in 0..=seconds by interval {
+    readings = List.filled_by(stages.size, i => "{read(i, steps[time / step_seconds][i])}")
+    text += "{timestamp.format(time)},{readings.join(",")}\n"
+  }
 
   text
 }
