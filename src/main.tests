@@ -1,6 +1,8 @@
+import random
 import server/scenarios { CommandResult, run_command }
 import ./chain { Stage }
-import ./fridges { hour, log_text, small_fridge }
+import ./fridges { drawn_fridge, hour, log_text, seconds_to_floors, small_fridge }
+import ./plain_chain { step_seconds }
 
 fn with_tool(scene: fn()) {
   whole_run = log_text(small_fridge(), 8 * hour, (_, kelvin) => kelvin)
@@ -94,6 +96,68 @@ test "a warm reading late in the log holds the time back, and is pointed out" wi
   with_tool(() => {
     expect run_command("", input: input).stdout.lines().last_items(2)
       == ["Last reading that's too warm: mixing, at 5:05:00.", "Condensing may start at 5:05:20."]
+  })
+}
+
+fn printed_stages(report: Str, count: Size) -> List<Stage<F64>> {
+  report.lines()[4..4 + count].map(line => {
+    cells = line.words().list()[1..].map(cell => {
+      cell.trim_chars(markings).to_float() else panic("not a number")
+    })
+
+    Stage {
+      capacity: cells[0],
+      knee: cells[1],
+      conductance: cells[2],
+      start: cells[4],
+      floor: cells[5],
+    }
+  })
+}
+
+const markings = ascii_set("~()")
+
+fn seconds_of(time: Str) -> Int {
+  fields = time.split(':').map(field => field.to_int() else panic("not a number"))
+  fields[0] * 3600 + fields[1] * 60 + fields[2]
+}
+
+fn printed_seconds(report: Str) -> Int {
+  rest = report.cut_text("Condensing may start at ").1 else panic("no time")
+  seconds_of(rest.cut('.').0.cut(',').0)
+}
+
+fn is_too_warm(kelvin: [F64]) -> Bool { kelvin[0] >= 4.0 or kelvin.any(stage => stage >= 10.0) }
+
+fn last_warm_row_seconds(csv: Str) -> Int {
+  row = csv.lines()[1..].map(line => line.split(',').list()).last_where(cells => {
+    is_too_warm(cells[1..].map(cell => cell.to_float() else panic("not a number")))
+  }) else panic("the first row is warm")
+
+  seconds_of(row[0])
+}
+
+// The log ends anywhere from halfway through the cooling to well after it, so some times are
+// forecasts.
+test "the printed values, simulated again, get cold at the printed time" (seed: u8) with scenarios {
+  set_time_limit(120s)
+  var rng = random.new(seed)
+  stages = drawn_fridge(edit rng)
+  seconds = Size(seconds_to_floors(stages) * rng.between(50, 130) / 100)
+  noise = if seed % 2 == 0 { 0.0 } else { 0.002 }
+  input = log_text(stages, seconds, (_, kelvin) => kelvin * (1.0 + noise * rng.normal()), 120)
+  scenarios.run(main, autostart: false, () => {
+    report = run_command("", input: input).stdout
+    steps = plain_chain.cool_to_floors(printed_stages(report, stages.size))
+    last_warm_step =
+      steps.find_last_where(kelvin => is_too_warm(kelvin)) else panic("it starts warm")
+    last_warm_row = last_warm_row_seconds(input)
+    expected = (max(last_warm_step, last_warm_row / step_seconds) + 1) * step_seconds
+
+    // Rounding the values to four digits can move the crossing by 0.1%, and so into another step.
+    time = printed_seconds(report)
+    expect (time - expected).abs() <= step_seconds + expected / 1000
+    expect time > last_warm_row
   })
 }
 
