@@ -187,6 +187,47 @@ test "wherever a fridge stalls, its floors are found and it gets no condensing t
   }
 }
 
+// Half of these plates stall between 4.05 and 5.1 K, and the rest at up to 29 K.
+test "a stall just over 4 K from room temperature gets its floors and no condensing time" (
+  seed: u8,
+) {
+  set_time_limit(120s)
+  var rng = random.new(seed)
+  healthy = drawn_fridge(edit rng)
+  rise = 4.0 + 0.05 * 500.0.pow(rng.float()) - healthy[0].floor
+  stages = healthy[..rng.between(1, healthy.size)].map(stage => {
+    Stage { ..stage, floor: stage.floor + rise }
+  })
+
+  noise = if seed % 2 == 0 { 0.0 } else { 0.002 }
+  seconds = Size(fridges.seconds_to_floors(stages) * rng.between(120, 200) / 100)
+  run = log.parse(
+    log_text(stages, seconds, (_, kelvin) => kelvin * (1.0 + noise * rng.normal()), 60)
+  )
+
+  fit = to_log(run, 4000.0)
+  expect condensing.predict(fit.stages, run) == :stays_warm(0)
+  expect not fit.is_floor_assumed.has(true)
+  for i, stage in stages {
+    expect fit.stages[i].floor.is_near(stage.floor, stage.floor * 0.01)
+  }
+}
+
+test "a stall gets no condensing time even if the fridge is unlike the chain" {
+  run = unchained_log(each(4.2, 5.0, 9.0, 45.0), 10)
+  expect condensing.predict(to_log(run, 4000.0).stages, run) is not :at(_)
+}
+
+test "a stalled plate gets no condensing time while the stage below it is still warm" {
+  set_time_limit(120s)
+  var stages = leaky_fridge(295.0, each(4.2, 6.0, 45.0))
+  stages[1].conductance = 0.0005
+  run = exact_log(stages, 2 * hour)
+  fit = to_log(run, 4000.0)
+  expect fit.is_floor_assumed == [false, true]
+  expect condensing.predict(fit.stages, run) == :stays_warm(0)
+}
+
 // Here the still starts at 0.08 K and ends warm, while the plate ends at 0.12 K.
 test "a stage that starts below the usual floor can be fitted" {
   var rng = random.new(240)
