@@ -1,7 +1,7 @@
 # Notes
 
 ## Open questions
-- **Should the chain move in finer steps?** It steps 20 seconds at a time, and the owner's cases only get residuals of 0.000 that way. A real fridge cools smoothly. On noiseless whole runs from a simulation with 1-second steps, 5 in 100 had an unmarked value 25 to 55% out, which falls short of rule 6 if "the chain" means the smooth one. With 0.2% noise, none did. Finer steps would move the values of every case.
+- **Should the chain move in finer steps?** It steps 20 seconds at a time, and the owner's cases only get residuals of 0.000 that way. A real fridge cools smoothly. On noiseless whole runs from a simulation with 1-second steps, 5 in 100 had an unmarked value 25 to 55% out, which falls short of rule 6 if "the chain" means the smooth one. With 0.2% noise, 1 of another 100 did, and `test/smooth_runs.py` keeps that fridge. Its wrong knee follows the log better than the true one, so a better search wouldn't help. Finer steps would move the values of every case.
 
 ## Rules that must always hold
 1. I'm never told to condense before the fitted pulse-tube plate stays below 4 K for the rest of the run.

@@ -8,18 +8,8 @@ import sys
 
 sys.dont_write_bytecode = True
 sys.path.insert(0, os.path.join(os.path.dirname(__file__), "..", "test"))
-from fridge import capacity, log_text
-from program import report_on
-
-
-def drawn_fridge(rng):
-    stages, floor = [], rng.uniform(2.6, 3.7)
-    for i in range(rng.randint(3, 5)):
-        at_room = 500 * 10 ** rng.random() if i else 4000
-        conductance = 0.03 * 40 ** rng.random() if i else rng.uniform(0.15, 1.2)
-        stages.append((at_room, rng.uniform(45, 95), conductance, floor))
-        floor += rng.uniform(0, 0.5)
-    return stages
+from fridge import capacity, drawn_fridge, log_text
+from program import has_values, report_on
 
 
 def heat(stage, kelvin):
@@ -71,11 +61,7 @@ def misses(seed):
     rows, found = whole_run(stages), []
     for noise, share in [(0, 0.01), (0.002, 0.25)]:
         report = report_on(log_text(rows, [f"s{i}" for i in range(len(stages))], noise))
-        if not all(
-            noise > 0 if cell.startswith("~") else abs(float(cell) / truth - 1) < share
-            for line, stage in zip(report.splitlines()[4:], stages)
-            for cell, truth in zip(line.split()[1:4], stage)
-        ):
+        if not has_values(report, stages, share, may_be_marked=noise > 0):
             found.append(f"seed {seed}, noise {noise}: {stages}\n{report}")
     return found
 

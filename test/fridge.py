@@ -8,6 +8,16 @@ NAMES = ["4K plate", "still", "cold plate", "mixing chamber"]
 FRIDGE = [(4000, 65, 0.20, 3.1), (2000, 55, 0.25, 3.4), (1200, 70, 0.15, 3.7), (2500, 60, 0.04, 4.2)]
 
 
+def drawn_fridge(rng):
+    stages, floor = [], rng.uniform(2.6, 3.7)
+    for i in range(rng.randint(3, 5)):
+        at_room = 500 * 10 ** rng.random() if i else 4000
+        conductance = 0.03 * 40 ** rng.random() if i else rng.uniform(0.15, 1.2)
+        stages.append((at_room, rng.uniform(45, 95), conductance, floor))
+        floor += rng.uniform(0, 0.5)
+    return stages
+
+
 def capacity(stage, kelvin):
     at_room, knee = stage[:2]
     return at_room * (kelvin / math.hypot(kelvin, knee) * math.hypot(300, knee) / 300) ** 3

@@ -20,6 +20,15 @@ def predicted_minute(report):
     return int(hours) * 60 + int(minutes) + int(seconds) / 60
 
 
+def has_values(report, stages, share, may_be_marked):
+    """Whether each capacity, knee and conductance is within `share` of the truth."""
+    return all(
+        may_be_marked if cell.startswith("~") else abs(float(cell) / truth - 1) < share
+        for line, stage in zip(report.splitlines()[4:], stages)
+        for cell, truth in zip(line.split()[1:4], stage)
+    )
+
+
 def check_values(report, stages, share, scale=1):
     """Every lag is within `share` of the truth, and so is every other value that isn't marked."""
     for i, (capacity, _, conductance, _) in enumerate(stages):
