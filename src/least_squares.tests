@@ -34,6 +34,17 @@ test "an unknown with no effect stays at its prior" {
   expect solution.spreads[2] == 1.0 and solution.spreads[0] < 1e-3
 }
 
+test "if the curvature has no inverse, no value looks settled" {
+  point = Point {
+    values: [0.0, 0.0],
+    cost: 0.0,
+    gradient: [0.0, 0.0],
+    curvature: [[1.0], [1.0, 1.0]],
+  }
+
+  expect point.solution(1, has_converged: true).spreads == [F64.infinity(), F64.infinity()]
+}
+
 test "a search that's cut short says so" {
   solution =
     minimize([0.0, 0.0], [vague, vague], values => decay(values), 2) else panic("no solution")

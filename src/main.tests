@@ -36,6 +36,16 @@ test "a whole run's report" with scenarios {
   })
 }
 
+test "a clock that starts at 100 hours moves the times, and nothing else" with scenarios {
+  input = log_text(small_fridge(), 8 * hour, (_, kelvin) => kelvin).trim().replace("\n", "\n10")
+  later = whole_report
+    .replace("from 0:00:00 to 8:00:00", "from 100:00:00 to 108:00:00")
+    .replace("at 4:00:", "at 104:00:")
+  with_tool(() => {
+    expect run_command("", input: input) == CommandResult { stdout: later + "\n" }
+  })
+}
+
 // Each NAME.csv is a log, and NAME.txt is its report.
 const runs = embed "../test/runs/"
 

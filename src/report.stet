@@ -35,12 +35,29 @@ spec fn shows_floor(cell: Str, fit: Fit, index: Size) -> Bool {
   cell == if fit.is_floor_assumed[index] { "({digits})" } else { digits }
 }
 
+// A value is marked unless it's known to 25%.
+spec fn shows_value(cell: Str, value: F64, spread: F64) -> Bool {
+  digits = four_digits(value)
+  cell == if spread <= 0.25 { digits } else { "~{digits}" }
+}
+
+spec fn shows_stage(cells: [Text], fit: Fit, index: Size) -> Bool {
+  stage = fit.stages[index]
+  spread = fit.spreads[index]
+  cells.size == 8
+    and shows_value(cells[1], stage.capacity, if index == 0 { 0.0 } else { spread.capacity })
+    and shows_value(cells[2], stage.knee, spread.knee)
+    and shows_value(cells[3], stage.conductance, spread.conductance)
+    and shows_floor(cells[6], fit, index)
+    and cells[7] == fit.residuals[index].to_fixed(3)
+}
+
 fn stage_table(log: Log, fit: Fit) -> Text {
   claim any unicode.format_table(cells, _) returned table {
     result == table
       and cells.size == 2 + fit.stages.size
       and cells[0][6] == "floor"
-      and every i in 0..fit.stages.size { shows_floor(cells[2 + i][6], fit, i) }
+      and every i in 0..fit.stages.size { shows_stage(cells[2 + i], fit, i) }
   }
 
   var rows: List<List<Text>> = [
@@ -81,9 +98,16 @@ const poor_residual = 2.0  // K
 const floor_caution = "Caution: floors in brackets are assumed. If one is wrong, so are the other values and any forecast.\n"
 const stopped_caution = "Caution: the fit was still improving when it stopped.\n"
 
+fn poor_fit_caution(log: Log, stage: Size) -> Text {
+  "Caution: the fit follows {name(log, stage)} poorly, by over {poor_residual} K rms.\n"
+}
+
 fn cautions(log: Log, fit: Fit) -> Text {
   claim if fit.is_floor_assumed.has(true) { result.starts_with(floor_caution) }
   claim if not fit.has_converged { result.ends_with(stopped_caution) }
+  claim every i, residual in fit.residuals {
+    if residual > 2.0 { result.contains(poor_fit_caution(log, i)) }
+  }
 
   var lines = ""
   if fit.is_floor_assumed.has(true) { lines += floor_caution }
@@ -95,9 +119,7 @@ fn cautions(log: Log, fit: Fit) -> Text {
   }
 
   for i, residual in fit.residuals {
-    if residual > poor_residual {
-      lines += "Caution: the fit follows {name(log, i)} poorly, by over {poor_residual} K rms.\n"
-    }
+    if residual > poor_residual { lines += poor_fit_caution(log, i) }
   }
 
   if not fit.has_converged { lines += stopped_caution }
