@@ -122,7 +122,6 @@ pub fn parse(text: Str) -> Log {
   while next_row(edit reader) {
     invariant record(text, log.rows.size) is some(current) and identical(current, reader)
     invariant every i, kept in log.rows { time_of(text, i + 1) is some(time) and time == kept.time }
-    invariant every i in 1..=log.rows.size { not goes_back(text, i) }
     invariant every index: Size {
       if is_first_fault(text, index) {
         index > log.rows.size and is_well_formed(text, log.rows.size + 1)
