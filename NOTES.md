@@ -2,6 +2,7 @@
 
 ## Open questions
 - **Should the chain move in finer steps?** It steps 20 seconds at a time, and the owner's cases only get residuals of 0.000 that way. A real fridge cools smoothly. On noiseless whole runs from a simulation with 1-second steps, 5 in 100 had an unmarked value 25 to 55% out, which falls short of rule 6 if "the chain" means the smooth one. With 0.2% noise, 1 of another 100 did, and `test/smooth_runs.py` keeps that fridge. Its wrong knee follows the log better than the true one, so a better search wouldn't help. Finer steps would move the values of every case.
+- **How far above 4 K is "well above" in rule 7?** No limit is fixed: the fitted floor decides. No drawn stall at 4.2 K or above has got a time, but one at 4.05 K with 1% noise did. So did some plates that were held almost steady at up to 5.1 K by a slow stage draining into them, and those fridges do get cold. A fixed limit would make the rule provable, but would withhold such forecasts above it.
 
 ## Rules that must always hold
 1. I'm never told to condense before the fitted pulse-tube plate stays below 4 K for the rest of the run.
@@ -18,7 +19,7 @@
 - Condensing also waits for every lower stage to stay below 10 K.
 - One backwards row refuses the whole log.
 - A log with more than 8 stages is refused.
-- An assumed floor is 3 K, or the stage's first reading if that is lower.
+- An assumed floor is 3 K, or the stage's first reading if that is lower. It's held tightly and not exactly, so it may print as 3.003.
 - A stage has fallen below 10 K only if its last reading has. An earlier dip leaves its floor assumed.
 - A value that the log says little about stays near a guess: copper's knee of 65 K, and the plate's capacity.
 - Two rows may have the same time. Blank lines are skipped, but count toward line numbers.
