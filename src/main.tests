@@ -109,6 +109,14 @@ test "a warm reading late in the log holds the time back, and is pointed out" wi
   })
 }
 
+test "a log that ends seconds before the fridge is cold gets its time" with scenarios {
+  input = log_text(small_fridge(), 4 * hour, (_, kelvin) => kelvin) + "4:00:01,4.288,6.813,12.432\n"
+  with_tool(() => {
+    expect run_command("", input: input).stdout.lines().last()
+      == "Condensing may start at 4:00:20, which is 0:00:19 after the log ends."
+  })
+}
+
 fn printed_stages(report: Str, count: Size) -> List<Stage<F64>> {
   report.lines()[4..4 + count].map(line => {
     cells = line.words().list()[1..].map(cell => {
