@@ -128,6 +128,10 @@ spec fn stays_cold(samples: [Sample], from: Int) -> Bool {
   }
 }
 
+spec fn is_cold_by(samples: [Sample], time: Int) -> Bool {
+  any sample in samples { sample.time <= time and stays_cold(samples, sample.time) }
+}
+
 fn decide(fitted: [Sample], logged: [Sample]) -> Prediction {
   require not fitted.is_empty(), not logged.is_empty()
 
@@ -155,9 +159,14 @@ fn decide(fitted: [Sample], logged: [Sample]) -> Prediction {
 
   // A time is withheld only for the reason that's given.
   claim (result is :stays_warm(_)) == not is_cold(fitted[fitted.size - 1])
-  claim if result is :contradicted {
-    stays_cold(fitted, logged[logged.size - 1].time)
-      and not stays_cold(logged, logged[logged.size - 1].time)
+  claim if result is :stays_warm(stage) {
+    not (fitted[fitted.size - 1].kelvin[stage] < if stage == 0 { 4.0 } else { 10.0 })
+  }
+
+  // The log overrules the fit just when it ends warm after the fit has got cold for good.
+  spec log_end = logged[logged.size - 1].time
+  claim if is_cold(fitted[fitted.size - 1]) {
+    (result is :contradicted) == (is_cold_by(fitted, log_end) and not stays_cold(logged, log_end))
   }
 
   if warm_stage(fitted[fitted.size - 1]) is some(stage) { return :stays_warm(stage) }

@@ -1,4 +1,7 @@
-import ./fridges { exact_log, hour, small_fridge }
+import random
+import ./fridges { drawn_fridge, exact_log, hour, small_fridge }
+import ./plain_chain { step_seconds }
+import ./timestamp
 
 // Samples of the plate alone, a minute apart.
 fn plate(kelvin: [F64]) -> List<Sample> {
@@ -89,4 +92,24 @@ test "one warm reading holds the time back, wherever it is in a long log" (warm:
 
   run = log.parse("t,plate\n" + rows.join(""))
   expect predict([stage_from(3.0, 3.0)], run) is :at(time) and warm * 60 < time < warm * 60 + 65
+}
+
+test "a log that lies on the fitted curve gets the same time, whatever second it ends on" (
+  seed: u8,
+) {
+  var rng = random.new(seed)
+  stages = drawn_fridge(edit rng)
+  start = fridges.log_text(stages, 0, (_, kelvin) => kelvin)
+  :at(time) = predict(stages, log.parse(start)) else panic("no time")
+
+  steps = plain_chain.cool(stages, Size(time + step_seconds))
+  for step in steps.size - 4..steps.size - 1 {
+    past = rng.below(step_seconds)
+    row = List.filled_by(stages.size, i => {
+      "{steps[step][i] + (steps[step + 1][i] - steps[step][i]) * F64(past) / F64(step_seconds)}"
+    })
+
+    end = timestamp.format(Size(step * step_seconds + past))
+    expect predict(stages, log.parse("{start}{end},{row.join(",")}")) == :at(time)
+  }
 }
