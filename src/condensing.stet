@@ -171,15 +171,20 @@ fn decide(fitted: [Sample], logged: [Sample]) -> Prediction {
 
   if warm_stage(fitted[fitted.size - 1]) is some(stage) { return :stays_warm(stage) }
 
-  fitted_cold = cold_from(fitted)
+  fitted_cold = first_step_from(fitted, cold_from(fitted))
   logged_cold = cold_from(logged)
   if fitted_cold <= logged[logged.size - 1].time < logged_cold { return :contradicted }
 
-  first = fitted
-      .filter(step => step.time >= max(fitted_cold, logged_cold))
-      .min_by(step => step.time)
+  :at(first_step_from(fitted, max(fitted_cold, logged_cold)))
+}
+
+fn first_step_from(fitted: [Sample], from: Int) -> Size {
+  claim result >= from and any step in fitted { step.time == result }
+  claim every step in fitted { not (from <= step.time < result) }
+
+  first = fitted.filter(step => step.time >= from).min_by(step => step.time)
     else panic("the fitted run ends cold, and after the log")
-  :at(first.time)
+  first.time
 }
 
 // Returns the first second that comes after every sample with a stage that's too warm.
