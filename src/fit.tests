@@ -54,6 +54,30 @@ test "a short, noisy run gets its values even if a wrong knee balances its heat 
   expect_noisy_run_near_or_marked(each(16, 19, 140), 60)
 }
 
+// Each capacity, knee and conductance is within a factor of `ratio` of the truth, or gets a ~.
+fn expect_within_or_marked(text: Str, truth: [Stage<F64>], ratio: F64) {
+  fit = to_log(log.parse(text), 4000.0)
+  for i, stage in truth {
+    for (found, value, spread) in [
+      (fit.stages[i].capacity, stage.capacity, if i == 0 { 0.0 } else { fit.spreads[i].capacity }),
+      (fit.stages[i].knee, stage.knee, fit.spreads[i].knee),
+      (fit.stages[i].conductance, stage.conductance, fit.spreads[i].conductance),
+    ] {
+      expect value / ratio < found < value * ratio or spread > 0.25
+    }
+  }
+}
+
+test "while a slow stage drains into the plate, each value is found or marked" {
+  stages = [
+    Stage { capacity: 4000.0, knee: 65.0, conductance: 1.2, floor: 3.0, start: 295.0 },
+    Stage { capacity: 1500.0, knee: 50.0, conductance: 0.6, floor: 3.0, start: 295.0 },
+    Stage { capacity: 2500.0, knee: 60.0, conductance: 0.02, floor: 3.0, start: 295.0 },
+  ]
+
+  expect_within_or_marked(log_text(stages, 6 * hour, (_, kelvin) => kelvin), stages, 1.25)
+}
+
 test "a noisy thermometer shows in its own stage's residual" {
   noise = each(0.3, 0.03)
   var rng = random.new(1)
