@@ -78,6 +78,27 @@ test "while a slow stage drains into the plate, each value is found or marked" {
   expect_within_or_marked(log_text(stages, 6 * hour, (_, kelvin) => kelvin), stages, 1.25)
 }
 
+// Its floors are the assumed ones, so they're no excuse for a wrong value.
+fn usual_fridge(edit rng: random.Rng) -> List<Stage<F64>> {
+  drawn_fridge(edit rng).map(stage => Stage { ..stage, floor: 3.0 })
+}
+
+// A ~ goes by one standard deviation, so noise can leave an unmarked value over 25% out. It mustn't
+// be twice or half the truth.
+fn expect_far_values_marked(stages: [Stage<F64>], minutes: Int, noise: F64, edit rng: random.Rng) {
+  seconds = Size(minutes * 60)
+  text = log_text(stages, seconds, (_, kelvin) => kelvin * (1.0 + noise * rng.normal()), 60)
+  expect_within_or_marked(text, stages, 2.0)
+}
+
+test "whichever link is slow, a value that's far out is marked" (seed: u8) {
+  set_time_limit(120s)
+  var rng = random.new(seed)
+  var stages = usual_fridge(edit rng)
+  stages[rng.between(1, stages.size - 1)].conductance /= 20.0 + 180.0 * rng.float()
+  expect_far_values_marked(stages, rng.between(90, 240), 0.002, edit rng)
+}
+
 test "a noisy thermometer shows in its own stage's residual" {
   noise = each(0.3, 0.03)
   var rng = random.new(1)
