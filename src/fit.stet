@@ -43,8 +43,11 @@ pub fn to_log(log: Log, plate_capacity: F64) -> Fit {
 
   times = log.rows.map(row => Size(row.time - log.rows[0].time))
   evidence = List.filled_by(log.names.size, i => floors.evidence_of(log, i))
-  solution = search(log, times, priors(log, plate_capacity, evidence), evidence)
+  var solution = search(log, times, priors(log, plate_capacity, evidence), evidence)
     else fail Problem.out_of_range
+  if fit_without_stalls(log, times, plate_capacity, evidence) is some(drained) {
+    solution.allow_for(drained)
+  }
 
   stages = stages_of(solution.values.map(value => value.exp()))
   if not stages.all(stage => stage.capacity > 0.0 and stage.conductance > 0.0) {
@@ -164,6 +167,23 @@ fn search(log: Log, times: [Size], priors: [Prior], evidence: [Evidence]) -> Sol
 
   if best.has_converged or best == first { return best }
   minimize(best.values, priors, logs => measure(log, times, logs, :whole_range))
+}
+
+// A stage that looks stalled may only be held up by a warm one that drains into it, and then the
+// values are quite different. If that could be so, this fits the log with floors near the usual
+// one.
+fn fit_without_stalls(
+  log: Log,
+  times: [Size],
+  plate_capacity: F64,
+  evidence: [Evidence],
+) -> Solution? {
+  if not (evidence.has(:still_warm) and evidence.any(shown => shown is :leveled_off(_))) {
+    return none
+  }
+
+  unstalled = evidence.map(shown => if shown is :leveled_off(_) { :nearly_cold } else { shown })
+  search(log, times, priors(log, plate_capacity, unstalled), unstalled)
 }
 
 fn balanced_starts(

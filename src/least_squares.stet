@@ -42,6 +42,16 @@ pub data Solution {
   has_converged: Bool,
 }
 
+// A fit whose cost is at most this far above another's is within two standard deviations of it.
+const rival_cost = 4.0
+
+// The curvature only shows the valley that a solution lies in. If `other` fits about as well, or
+// better, each value may also be off by as much as the two differ.
+pub fn Solution.allow_for(edit self, other: Solution) {
+  if other.cost > @cost + rival_cost { return }
+  for i, value in other.values { @spreads[i] = max(@spreads[i], (value - @values[i]).abs()) }
+}
+
 // A model's errors last for hours, so thousands of residuals are worth far fewer independent ones.
 const evidence = 100.0
 

@@ -45,6 +45,20 @@ test "if the curvature has no inverse, no value looks settled" {
   expect point.solution(1, has_converged: true).spreads == [F64.infinity(), F64.infinity()]
 }
 
+test "a value may be off by as much as it differs in any fit that's about as good" {
+  var best = Solution {
+    values: [0.0, 0.0],
+    spreads: [0.1, 0.1],
+    cost: -50.0,
+    iterations: 1,
+    has_converged: true,
+  }
+
+  (cost, spread) = each((-90.0, 2.0), (-46.0, 2.0), (-45.9, 0.1))
+  best.allow_for(Solution { ..best, values: [0.05, -2.0], cost })
+  expect best.values == [0.0, 0.0] and best.spreads == [0.1, spread]
+}
+
 test "a search that's cut short says so" {
   solution =
     minimize([0.0, 0.0], [vague, vague], values => decay(values), 2) else panic("no solution")
