@@ -99,6 +99,18 @@ test "whichever link is slow, a value that's far out is marked" (seed: u8) {
   expect_far_values_marked(stages, rng.between(90, 240), 0.002, edit rng)
 }
 
+// A knee of 134 K on the plate, with 2.7 times the values below it, follows this log as well.
+test "in a run's first 40 minutes, each value is found or marked" {
+  stages = [
+    Stage { capacity: 4000.0, knee: 64.0, conductance: 0.35, floor: 3.0, start: 295.0 },
+    Stage { capacity: 1800.0, knee: 77.0, conductance: 0.077, floor: 3.0, start: 295.0 },
+    Stage { capacity: 800.0, knee: 86.0, conductance: 0.089, floor: 3.0, start: 295.0 },
+  ]
+
+  text = log_text(stages, 40 * 60, (_, kelvin) => (kelvin * 1000.0).round() / 1000.0, 60)
+  expect_within_or_marked(text, stages, 1.25)
+}
+
 test "a noisy thermometer shows in its own stage's residual" {
   noise = each(0.3, 0.03)
   var rng = random.new(1)
