@@ -111,6 +111,20 @@ test "in a run's first 40 minutes, each value is found or marked" {
   expect_within_or_marked(text, stages, 1.25)
 }
 
+// A fridge of real size, which takes a day or so to get cold.
+fn slow_fridge(edit rng: random.Rng) -> List<Stage<F64>> {
+  usual_fridge(edit rng).map(stage => {
+    Stage { ..stage, conductance: stage.conductance / 10.0.pow(0.7 + 0.8 * rng.float()) }
+  })
+}
+
+test "in any fridge's first hours, a value that's far out is marked" (seed: u8) {
+  set_time_limit(120s)
+  var rng = random.new(seed)
+  minutes = rng.between(30, 120)
+  expect_far_values_marked(slow_fridge(edit rng), minutes, 0.0002, edit rng)
+}
+
 test "a noisy thermometer shows in its own stage's residual" {
   noise = each(0.3, 0.03)
   var rng = random.new(1)
