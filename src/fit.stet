@@ -150,7 +150,8 @@ fn scaled<T: Float>(kelvin: T, scale: Scale) -> T {
 const clear_gain = 0.1
 
 // Searches from the priors and from the heat balance, and keeps the best fit. The balance finds
-// the right valley when the fridge is like the chain, and the priors serve when it isn't.
+// the right valley when the fridge is like the chain, and the priors serve when it isn't. The
+// spreads allow for every other fit that's about as good.
 fn search(log: Log, times: [Size], priors: [Prior], evidence: [Evidence]) -> Solution? {
   centers = priors.map(prior => prior.center)
   first = try descend(log, times, priors, centers, max_iterations)
@@ -158,15 +159,52 @@ fn search(log: Log, times: [Size], priors: [Prior], evidence: [Evidence]) -> Sol
 
   // A poor start can creep for hundreds of steps. So these share a budget that's in proportion to
   // the first search, and only one that's ahead after that goes on.
-  var best = copy first
+  var found: List<Solution> = [first]
   for start in starts {
     limit = (first.iterations / (2 * starts.size)).clamp(2, max_iterations)
-    other = descend(log, times, priors, start, limit) else continue
+    if descend(log, times, priors, start, limit) is some(other) { found.push(other) }
+  }
+
+  if evidence[0] is :still_warm and log.rows[log.rows.size - 1].kelvin[0] > early_kelvin {
+    found += fits_with_trial_knees(log, times, priors)
+  }
+
+  var best = copy first
+  for other in found {
     if other.cost < best.cost - clear_gain { best = other }
   }
 
-  if best.has_converged or best == first { return best }
-  minimize(best.values, priors, logs => measure(log, times, logs, :whole_range))
+  if not (best.has_converged or best == first) {
+    best = try minimize(best.values, priors, logs => measure(log, times, logs, :whole_range))
+  }
+
+  for other in found { best.allow_for(other) }
+  best
+}
+
+const early_kelvin = 50.0  // By here, the plate's fall has shown its knee.
+const plate_knee_index = 1
+const trial_knees = [45.0, 65.0, 100.0, 150.0]
+const trial_iterations = 60
+
+// Early in a run, a higher knee on the plate with more heat from below makes almost the same curve,
+// and the lowest stage hasn't cooled enough for the balance. So this fits the rest around each
+// trial knee, and returns both that fit and where it leads once the knee is let go.
+fn fits_with_trial_knees(log: Log, times: [Size], priors: [Prior]) -> List<Solution> {
+  var fits = List<Solution>()
+  for knee in trial_knees {
+    var holding = copy priors
+    holding[plate_knee_index] = Prior { center: knee.ln(), spread: 0.001 }
+    start = holding.map(prior => prior.center)
+    held = descend(log, times, holding, start, trial_iterations) else continue
+
+    // With no iterations, this only gives the held fit its cost under the true priors.
+    fits += [0, trial_iterations].filter_map(limit => {
+      minimize(held.values, priors, logs => measure(log, times, logs, :whole_range), limit)
+    })
+  }
+
+  fits
 }
 
 // A stage that looks stalled may only be held up by a warm one that drains into it, and then the

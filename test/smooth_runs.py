@@ -7,18 +7,15 @@ sys.dont_write_bytecode = True
 from fridge import cool, drawn_fridge, log_text, ready_minute
 from program import has_values, predicted_minute, report_on
 
-# In the chain's 20-second steps, a knee of 68 K follows this fridge's log better than the true one
-# of 50 K does, and it isn't marked. That's the first open question in NOTES.md.
-WRONG_KNEE_SEED = 1
-
+# In the chain's 20-second steps, a knee of 68 K follows seed 1's log better than the true one of
+# 50 K does, so that knee has to be marked.
 for seed in range(8):
     stages = drawn_fridge(random.Random(seed))
     lags = [sum(below[0] for below in stages[i:]) / stage[2] for i, stage in enumerate(stages)]
     rows = cool(stages, int(2 * sum(lags) / 60))
     ready = ready_minute(rows)
     report = report_on(log_text(rows[: ready * 5 // 4], [f"s{i}" for i in range(len(stages))]))
-    is_right = has_values(report, stages, 0.25, may_be_marked=True)
-    assert is_right == (seed != WRONG_KNEE_SEED), (seed, stages, report)
+    assert has_values(report, stages, 0.25, may_be_marked=True), (seed, stages, report)
 
     # The true moment lies within the minute before `ready`.
     assert ready - 1 <= predicted_minute(report) <= ready + 2, (seed, ready, report)
