@@ -125,6 +125,25 @@ test "in any fridge's first hours, a value that's far out is marked" (seed: u8) 
   expect_far_values_marked(slow_fridge(edit rng), minutes, 0.0002, edit rng)
 }
 
+test "in a log of six noisy rows, each value is found or marked" {
+  stages = [
+    Stage { capacity: 4000.0, knee: 92.0, conductance: 0.21, floor: 3.0, start: 295.0 },
+    Stage { capacity: 3400.0, knee: 82.0, conductance: 0.35, floor: 3.0, start: 295.0 },
+    Stage { capacity: 2000.0, knee: 75.0, conductance: 0.26, floor: 3.0, start: 295.0 },
+  ]
+
+  text = """
+    time,plate,still,mixing
+    0:00:00,296.4,295.2,295.5
+    0:01:00,293.8,294.4,294.7
+    0:02:00,292.6,294.7,295.7
+    0:03:00,291.8,295.1,294.5
+    0:04:00,290.5,294.2,295.0
+    0:05:00,290.3,292.8,294.8
+    """
+  expect_within_or_marked(text, stages, 1.25)
+}
+
 test "a noisy thermometer shows in its own stage's residual" {
   noise = each(0.3, 0.03)
   var rng = random.new(1)
