@@ -144,6 +144,13 @@ test "in a log of six noisy rows, each value is found or marked" {
   expect_within_or_marked(text, stages, 1.25)
 }
 
+test "in any fridge's first minutes, a value that's far out is marked" (seed: u8) {
+  set_time_limit(120s)
+  var rng = random.new(seed)
+  minutes = rng.between(5, 15)
+  expect_far_values_marked(slow_fridge(edit rng), minutes, 0.002, edit rng)
+}
+
 test "a noisy thermometer shows in its own stage's residual" {
   noise = each(0.3, 0.03)
   var rng = random.new(1)
