@@ -53,7 +53,7 @@ pub fn Solution.allow_for(edit self, other: Solution) {
 }
 
 // A model's errors last for hours, so thousands of residuals are worth far fewer independent ones.
-const evidence = 100.0
+const max_evidence = 100.0
 
 // This keeps the logarithm finite when the fit is perfect.
 const least_mean_square = 1e-10
@@ -97,6 +97,8 @@ pub fn minimize(
 type Point { values: List<F64>, cost: F64, gradient: List<F64>, curvature: List<List<F64>> }
 
 fn Point.of(values: [F64], sums: Sums, priors: [Prior]) -> Point? {
+  // Each unknown can soak up one residual, so a few of them say less than their count suggests.
+  evidence = (sums.count - F64(values.size)).clamp(1.0, max_evidence)
   mean_square = sums.squares / sums.count + least_mean_square
   weight = evidence / (mean_square * sums.count)
   var cost = evidence * mean_square.ln()
