@@ -90,6 +90,14 @@ test "each stage that's still warm and cooling has its floor in brackets" with s
   expect_report(each("first-hour", "cold-plate-only"))
 }
 
+test "a stall that may only be a drain gets a caution that names the lowest stage" with scenarios {
+  expect_report(each("drain-two-stages", "drain-three-stages"))
+}
+
+test "a drain that doesn't look like a stall gets its time, and no such caution" with scenarios {
+  expect_report("drain-with-time")
+}
+
 test "a forecast that a heat leak will spoil is shown to rest on assumed floors" with scenarios {
   stages = small_fridge().map(stage => Stage { ..stage, floor: 12.0, start: 295.0 })
   input = log_text(stages, 3 * hour, (_, kelvin) => kelvin)
