@@ -9,7 +9,18 @@ import ./timestamp
 
 pub fn text(log: Log, fit: Fit, prediction: Prediction) -> Text {
   claim result.contains(stage_table(log, fit))
-  claim result.ends_with(cautions(log, fit) + verdict(log, prediction))
+
+  // A stall that may only be a drain gets a last caution, and no other report does.
+  claim if prediction is :stays_warm(stage) and may_be_held_up(fit, stage) {
+    any lowest: Size {
+      is_lowest_assumed(fit, lowest)
+        and result.ends_with(
+          cautions(log, fit) + drain_caution(log, stage, lowest) + verdict(log, prediction)
+        )
+    }
+  } else {
+    result.ends_with(cautions(log, fit) + verdict(log, prediction))
+  }
 
   first = timestamp.format(log.rows[0].time)
   last = timestamp.format(log.rows[log.rows.size - 1].time)
@@ -27,6 +38,21 @@ pub fn text(log: Log, fit: Fit, prediction: Prediction) -> Text {
   }
 
   report + cautions(log, fit) + verdict(log, prediction)
+}
+
+// The stage's floor is fitted, and one below it is assumed.
+spec fn may_be_held_up(fit: Fit, stage: Size) -> Bool {
+  assumed = fit.is_floor_assumed
+  stage < assumed.size
+    and not assumed[stage]
+    and any below in stage + 1..assumed.size { assumed[below] }
+}
+
+spec fn is_lowest_assumed(fit: Fit, stage: Size) -> Bool {
+  assumed = fit.is_floor_assumed
+  stage < assumed.size
+    and assumed[stage]
+    and every below in stage + 1..assumed.size { not assumed[below] }
 }
 
 // A floor is in brackets if it was assumed, and is otherwise a bare number.
@@ -100,6 +126,10 @@ const stopped_caution = "Caution: the fit was still improving when it stopped.\n
 
 fn poor_fit_caution(log: Log, stage: Size) -> Text {
   "Caution: the fit follows {name(log, stage)} poorly, by over {poor_residual} K rms.\n"
+}
+
+fn drain_caution(log: Log, stage: Size, lowest: Size) -> Text {
+  "Caution: {name(log, stage)} may only be held up by {name(log, lowest)}, which hasn't leveled off. Log for longer before you call this a stall.\n"
 }
 
 fn cautions(log: Log, fit: Fit) -> Text {
