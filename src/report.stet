@@ -37,7 +37,19 @@ pub fn text(log: Log, fit: Fit, prediction: Prediction) -> Text {
     report += "Last reading that's too warm: {name(log, stage)}, at {timestamp.format(time)}.\n"
   }
 
-  report + cautions(log, fit) + verdict(log, prediction)
+  report += cautions(log, fit)
+  if prediction is :stays_warm(stage) and draining_stage(fit, stage) is some(lowest) {
+    report += drain_caution(log, stage, lowest)
+  }
+
+  report + verdict(log, prediction)
+}
+
+// Returns the lowest stage that may be holding `stage` up, so that it only looks stalled.
+fn draining_stage(fit: Fit, stage: Size) -> Size? {
+  if fit.is_floor_assumed[stage] { return none }
+  lowest = try fit.is_floor_assumed.find_last_where(is_assumed => is_assumed)
+  if lowest > stage { lowest } else { none }
 }
 
 // The stage's floor is fitted, and one below it is assumed.

@@ -109,6 +109,20 @@ test "in the longest chain, every floor below a weak link is in brackets, and no
   expect lines.has(assumed_floors_line) == (weak < 8)
 }
 
+test "a stage below the plate may be held up too, but not if its own floor is assumed" {
+  var stages = small_fridge()
+  stages[1].floor = 15.0
+  stages[2].conductance = 0.0005
+  run = fridges.exact_log(stages, 4 * hour)
+  fitted = fit.to_log(run, 4000.0)
+  expect fitted.is_floor_assumed == [false, false, true]
+  expect text(run, fitted, :stays_warm(1)).lines().last_items(2) == [
+    "Caution: still may only be held up by mixing, which hasn't leveled off. Log for longer before you call this a stall.",
+    "No condensing time: in the fit, still doesn't settle below 10 K within a year.",
+  ]
+  expect not text(run, fitted, :stays_warm(2)).contains("held up")
+}
+
 test "a floor that loses its brackets below 10 K is really fitted" {
   // The log ends with the stage at about 9 K, and still falling.
   stages = [Stage { capacity: 4000.0, knee: 1.0, conductance: 2.0, floor: 5.0, start: 295.0 }]
