@@ -98,6 +98,14 @@ test "a drain that doesn't look like a stall gets its time, and no such caution"
   expect_report("drain-with-time")
 }
 
+test "a burst of rows at the end of a healthy log doesn't look like a stall" with scenarios {
+  expect_report("faster-at-end")
+}
+
+test "a stall is seen after the logging has slowed down" with scenarios {
+  expect_report("slower-at-end")
+}
+
 test "a forecast that a heat leak will spoil is shown to rest on assumed floors" with scenarios {
   stages = small_fridge().map(stage => Stage { ..stage, floor: 12.0, start: 295.0 })
   input = log_text(stages, 3 * hour, (_, kelvin) => kelvin)
