@@ -310,6 +310,43 @@ test "a stall just over 4 K from room temperature gets its floors and no condens
   }
 }
 
+// Keeps a row every 20 seconds from `from` to `to`, and otherwise a row every ten minutes.
+fn log_with_burst(stages: [Stage<F64>], seconds: Size, from: Int, to: Int) -> Log {
+  lines = log_text(stages, seconds, (_, kelvin) => kelvin, 20).lines().map(line => "{line}\n")
+  var text = copy lines[0]
+  for i, line in lines[1..] {
+    if i * 20 % 600 == 0 or from <= i * 20 <= to { text += line }
+  }
+
+  log.parse(text)
+}
+
+test "a stall that was logged faster at first gets its floors and no condensing time" (seed: u8) {
+  set_time_limit(120s)
+  var rng = random.new(seed)
+  rise = 2.0 + 100.0 * rng.float()
+  stages = usual_fridge(edit rng).map(stage => Stage { ..stage, floor: stage.floor + rise })
+
+  // The log only shows the stall if it has a row at the floors before its last tenth.
+  first_flat_row = fridges.seconds_to_floors(stages).round_up(600)
+  seconds = Size((first_flat_row * rng.between(112, 150) / 100).round_up(600))
+  run = log_with_burst(stages, seconds, 0, seconds * rng.between(10, 50) / 100)
+  fit = to_log(run, 4000.0)
+  expect condensing.predict(fit.stages, run) == :stays_warm(0)
+  expect fit.stages.all(stage => stage.floor.is_near(3.0 + rise, 0.01 * stage.floor))
+}
+
+test "a healthy fridge that's logged faster at the end still gets a time" (seed: u8) {
+  set_time_limit(120s)
+  var rng = random.new(seed)
+  stages = usual_fridge(edit rng)
+  seconds = Size(fridges.seconds_to_floors(stages) * rng.between(50, 80) / 100)
+  run = log_with_burst(stages, seconds, seconds - rng.between(60, 300), seconds)
+  fit = to_log(run, 4000.0)
+  expect fit.is_floor_assumed == run.rows[run.rows.size - 1].kelvin.map(kelvin => kelvin >= 10.0)
+  expect condensing.predict(fit.stages, run) is :at(_)
+}
+
 test "a stall gets no condensing time even if the fridge is unlike the chain" {
   run = unchained_log(each(4.2, 5.0, 9.0, 45.0), 10)
   expect condensing.predict(to_log(run, 4000.0).stages, run) is not :at(_)

@@ -61,6 +61,36 @@ test "uneven rows neither make a stall nor hide one" {
     and level.is_near(220.0, 0.1)
 }
 
+// The stage follows straight lines between readings 100 minutes apart, so that more rows show
+// nothing new. It falls quickly or slowly, until it stalls or the log ends.
+test "logging faster for a while doesn't change whether or where a stage has leveled off" (
+  seed: u8,
+) {
+  var rng = random.new(seed)
+  floor = 4.0 + 200.0 * rng.float() * rng.float()
+  ratio = 0.3 + 0.6 * rng.float()
+  stall = rng.between(6, 12)
+  readings = List.filled_by(12, i => floor + (295.0 - floor) * ratio.powi(min(i, stall)))
+
+  sparse = minutes_to(10).map(i => i * 100)
+  from = rng.between(0, 999)
+  (start, end) = each((0, from), (from, 1000), (990, 1000), (from, min(from + 100, 1000)))
+  dense = (sparse + minutes_to(1000)[start..end]).sorted()
+
+  expected = level_of(log_at(sparse, minute => between(readings, minute / 100.0)), 0)
+  found = level_of(log_at(dense, minute => between(readings, minute / 100.0)), 0)
+  if expected is some(level) {
+    expect found is some(same) and same.is_near(level, 1e-6)
+  } else {
+    expect found is none
+  }
+}
+
+fn between(readings: [F64], position: F64) -> F64 {
+  i = position.floor().to_int() else panic("it's finite")
+  readings[i] + (readings[i + 1] - readings[i]) * (position - F64(i))
+}
+
 test "a stage that's still cooling has its floor assumed unless its last reading is below 10 K" {
   expect evidence_of(log_at(minutes_to(10), minute => 19.9 - minute), 0) == :nearly_cold
   expect evidence_of(log_at(minutes_to(10), minute => 20.0 - minute), 0) == :still_warm
