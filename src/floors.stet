@@ -20,7 +20,7 @@ const max_drift_of_level = 0.03  // Once it's cold, even brisk cooling is little
 // Returns the temperature at which a stage has leveled off, if it has.
 fn level_of(log: Log, stage: Size) -> F64? {
   first = log.rows[0].kelvin[stage]
-  late = log.rows[(log.rows.size - 1) * 9 / 10].kelvin[stage]
+  late = log.rows[late_row(log)].kelvin[stage]
   last = log.rows[log.rows.size - 1].kelvin[stage]
 
   // After so large a fall, two readings are enough, and they show it sooner than averages do.
@@ -32,6 +32,14 @@ fn level_of(log: Log, stage: Size) -> F64? {
   has_cooled = fall > first * reading_spread
   is_flat = drift <= fall * max_drift_of_fall and drift <= level * max_drift_of_level
   if has_cooled and is_flat { level } else { none }
+}
+
+// Returns the last row that's at or before nine tenths of the way through the log's time.
+fn late_row(log: Log) -> Size {
+  start = log.rows[0].time
+  duration = log.rows[log.rows.size - 1].time - start
+  log.rows.find_last_where(row => (row.time - start) * 10 <= duration * 9)
+    else panic("the first row is that early")
 }
 
 // Averages a stage's temperature between two shares of the log's duration. It goes by time, with

@@ -46,9 +46,22 @@ test "a stage that's warming again hasn't leveled off" {
     is none
 }
 
-test "below half its first reading, a stage only has to hold for the last tenth of the rows" {
+test "below half its first reading, a stage only has to hold for the last tenth of the time" {
   sudden = log_at(minutes_to(100), minute => max(295.0 - 3.0 * minute, 25.0))
   expect level_of(sudden, 0) == 25.0
+}
+
+test "the last tenth begins at the last row that's at or before nine tenths of the time" {
+  start = each(0, 6000)
+  for (minutes, row) in [
+    (minutes_to(10), 9),
+    (minutes_to(11), 9),
+    (minutes_to(0) + [89, 90, 90, 91, 100], 3),
+    (minutes_to(0) + [89, 91, 100], 1),
+    (minutes_to(0) + [91, 100], 0),
+  ] {
+    expect late_row(log_at(minutes.map(minute => start + minute), _ => 45.0)) == row
+  }
 }
 
 test "uneven rows neither make a stall nor hide one" {
