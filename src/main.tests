@@ -46,7 +46,7 @@ test "a clock that starts at 100 hours moves the times, and nothing else" with s
   })
 }
 
-// Each NAME.csv is a log, and NAME.txt is its report.
+// Each NAME.csv is a log, and NAME.txt is its report, unless it's refused.
 const runs = embed "../test/runs/"
 
 fn run_file(name: Str) -> Text {
@@ -104,6 +104,20 @@ test "a burst of rows at the end of a healthy log doesn't look like a stall" wit
 
 test "a stall is seen after the logging has slowed down" with scenarios {
   expect_report("slower-at-end")
+}
+
+test "a log whose plate hasn't cooled is refused" with scenarios {
+  input = run_file(each("stall-290.csv", "already-stalled.csv"))
+  with_tool(() => {
+    expect run_command("", input: input) == refusal(
+      1,
+      "the plate's average over the last fifth of the log's time isn't more than 2% below its first reading, so there's no cooldown to fit",
+    )
+  })
+}
+
+test "a plate that has cooled just enough gets its floor and no condensing time" with scenarios {
+  expect_report("stall-288")
 }
 
 test "a forecast that a heat leak will spoil is shown to rest on assumed floors" with scenarios {
