@@ -38,6 +38,11 @@ pub fn to_log(log: Log, plate_capacity: F64) -> Fit {
       }
   }
 
+  // A log is refused for not cooling exactly when its plate hasn't, unless it's too short to tell.
+  claim (fails Problem.no_cooling)
+    == (log.rows.chunks_by(row => row.time).size >= 6 and not floors.has_cooled(log, 0))
+  claim if succeeds { floors.has_cooled(log, 0) }
+
   if log.rows.chunks_by(row => row.time).size <= values_per_stage { fail Problem.too_short }
   if log.rows.all(row => row.kelvin[0] >= log.rows[0].kelvin[0]) { fail Problem.no_cooling }
 

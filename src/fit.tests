@@ -284,6 +284,22 @@ test "wherever a fridge stalls, its floors are found and it gets no condensing t
   }
 }
 
+// These stall from 1% above their first reading to 5% below it.
+test "however little a stalled plate fell, it's refused or gets no condensing time" (
+  start: StartKelvin,
+  seed: u8,
+) {
+  set_time_limit(120s)
+  var rng = random.new(seed)
+  share = 0.95 + 0.06 * rng.float()
+  run = exact_log(leaky_fridge(F64(start), F64(start) * share)[..1], 8 * hour)
+  if share < 0.98 {
+    expect condensing.predict(to_log(run, 4000.0).stages, run) == :stays_warm(0)
+  } else {
+    expect to_log(run, 4000.0) fails Problem.no_cooling
+  }
+}
+
 // Half of these plates stall between 4.05 and 5.1 K, and the rest at up to 29 K.
 test "a stall just over 4 K from room temperature gets its floors and no condensing time" (
   seed: u8,

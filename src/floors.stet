@@ -29,9 +29,14 @@ fn level_of(log: Log, stage: Size) -> F64? {
   level = average(log, stage, 0.8, 1.0)
   drift = (level - average(log, stage, 0.6, 0.8)).abs()
   fall = first - level
-  has_cooled = fall > first * reading_spread
   is_flat = drift <= fall * max_drift_of_fall and drift <= level * max_drift_of_level
-  if has_cooled and is_flat { level } else { none }
+  if has_cooled(log, stage) and is_flat { level } else { none }
+}
+
+// Whether a stage's average over the last fifth of the log is over 2% below its first reading.
+pub fn has_cooled(log: Log, stage: Size) -> Bool {
+  first = log.rows[0].kelvin[stage]
+  first - average(log, stage, 0.8, 1.0) > first * reading_spread
 }
 
 // Returns the last row that's at or before nine tenths of the way through the log's time.

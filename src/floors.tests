@@ -36,6 +36,40 @@ test "a stage has to fall by over 2% to level off" {
   expect level_of(log_at(minutes_to(100), minute => settling(289.2, minute)), 0) is none
 }
 
+test "a fall of exactly 2% isn't cooling, however many rows show it" {
+  (first, level) = each((300.0, 294.0), (295.0, 289.1), (100.0, 98.0), (45.0, 44.1))
+  for end in 5..60 {
+    expect not has_cooled(
+      log_at(minutes_to(end), minute => if minute == 0.0 { first } else { level }),
+      0,
+    )
+    expect has_cooled(
+      log_at(minutes_to(end), minute => if minute == 0.0 { first } else { level - 1e-6 }),
+      0,
+    )
+  }
+}
+
+// The model reads the line between two rows in the middle of each of the last 20 minutes.
+test "a stage has cooled if its average over the last fifth of the time is over 2% down" (
+  seed: u8,
+) {
+  var rng = random.new(seed)
+  minutes = ([0, 100] + List.filled_by(rng.between(4, 30), _ => rng.between(1, 99))).sorted()
+  run = log_at(minutes, minute => if minute == 0.0 { 200.0 } else { 192.0 + 8.0 * rng.float() })
+
+  var sum = 0.0
+  for minute in 80..100 {
+    second = minute * 60 + 30
+    before = run.rows.last_where(row => row.time < second) else panic("the first row is")
+    after = run.rows.first_where(row => row.time > second) else panic("the last row is")
+    share = F64(second - before.time) / F64(after.time - before.time)
+    sum += before.kelvin[0] * (1.0 - share) + after.kelvin[0] * share
+  }
+
+  expect has_cooled(run, 0) == (sum / 20.0 < 196.0)
+}
+
 test "a cold stage that's still falling hasn't leveled off, though its fall is mostly over" {
   expect level_of(log_at(minutes_to(100), minute => settling(20.0 - minute / 20.0, minute)), 0)
     is none
