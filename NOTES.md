@@ -3,7 +3,6 @@
 ## Open questions
 - **Should the chain move in finer steps?** It steps 20 seconds at a time, and the owner's cases only get residuals of 0.000 that way. A real fridge cools smoothly. On noiseless whole runs from a simulation with 1-second steps, 5 in 100 had an unmarked value 25 to 55% out, which falls short of rule 6 if "the chain" means the smooth one. With 0.2% noise, 1 did. Finer steps would move the values of every case.
 - **How far above 4 K is "well above" in rule 7?** No limit is fixed: the fitted floor decides. No drawn stall at 4.2 K or above has got a time, but one at 4.05 K with 1% noise did. So did some plates that were held almost steady at up to 5.1 K by a slow stage draining into them, and those fridges do get cold. A fixed limit would make the rule provable, but would withhold such forecasts above it.
-- **Does rule 7 cover a log that begins after the stall?** A day at a steady 45 K, with no fall before it, hasn't "leveled off", and gets a time 800 hours away, with assumed floors. It could get no time instead, and so would a fridge that has hardly begun to cool.
 - **Should the rows after condensing be left out of the fit?** They're fitted like any others. In 3 of 20 made-up logs that went on to 10 mK, that left an unmarked value over 25% out, and it put one fridge's time over five hours late. README.md says to end the log sooner.
 - **Should a last line with no line end get a caution?** It's accepted, as spreadsheets write that. But a logger's line that's cut from 96.515 to 9 takes that floor out of its brackets and moved a forecast 48 minutes earlier.
 - **Should a doubtful slowest link be marked?** It's always named. From logs of up to two hours, about 1 in 10 named the wrong link, though each had values marked ~.
@@ -18,6 +17,7 @@
 7. If my log shows that the plate has leveled off well above 4 K, I'm given no condensing time.
 8. A floor that was assumed never looks like one that was fitted.
 9. If the stage that's said not to settle has a fitted floor, and a stage below it has an assumed one, I'm warned.
+10. A log whose plate hasn't cooled never gets a condensing time.
 
 ## Other rules
 - The plate's capacity at 300 K is given and not fitted. It sets the scale, which temperatures can't.
@@ -30,4 +30,4 @@
 - Two rows may have the same time. Blank lines are skipped, but count toward line numbers.
 - A timestamp's fields may have any number of digits, and its hours may be up to 999,999,999.
 - A blank reading, or one that isn't above 0 K, is refused with its line.
-- A log needs rows at six different times, and a plate that gets colder than its first reading.
+- A log needs rows at six different times.

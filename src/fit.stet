@@ -19,7 +19,7 @@ pub type Fit {
 
 pub table Problem | message: LogLine {
   too_short       | "a fit needs rows at six or more different times"
-  no_cooling      | "the plate never gets colder than its first reading, so there's no cooldown to fit"
+  no_cooling      | "the plate's average over the last fifth of the log's time isn't more than 2% below its first reading, so there's no cooldown to fit"
   out_of_range    | "the temperatures or the plate's capacity are too extreme to simulate"
 }
 
@@ -44,7 +44,7 @@ pub fn to_log(log: Log, plate_capacity: F64) -> Fit {
   claim if succeeds { floors.has_cooled(log, 0) }
 
   if log.rows.chunks_by(row => row.time).size <= values_per_stage { fail Problem.too_short }
-  if log.rows.all(row => row.kelvin[0] >= log.rows[0].kelvin[0]) { fail Problem.no_cooling }
+  if not floors.has_cooled(log, 0) { fail Problem.no_cooling }
 
   times = log.rows.map(row => Size(row.time - log.rows[0].time))
   evidence = List.filled_by(log.names.size, i => floors.evidence_of(log, i))

@@ -84,11 +84,14 @@ fn usual_fridge(edit rng: random.Rng) -> List<Stage<F64>> {
 }
 
 // A ~ goes by one standard deviation, so noise can leave an unmarked value over 25% out. It mustn't
-// be twice or half the truth.
+// be twice or half the truth. A log that would be refused goes on until its plate has cooled.
 fn expect_far_values_marked(stages: [Stage<F64>], minutes: Int, noise: F64, edit rng: random.Rng) {
-  seconds = Size(minutes * 60)
-  text = log_text(stages, seconds, (_, kelvin) => kelvin * (1.0 + noise * rng.normal()), 60)
-  expect_within_or_marked(text, stages, 2.0)
+  var seconds = Size(minutes * 60)
+  loop {
+    text = log_text(stages, seconds, (_, kelvin) => kelvin * (1.0 + noise * rng.normal()), 60)
+    if floors.has_cooled(log.parse(text), 0) { return expect_within_or_marked(text, stages, 2.0) }
+    seconds += 60
+  }
 }
 
 test "whichever link is slow, a value that's far out is marked" (seed: u8) {
@@ -217,9 +220,12 @@ test "numbers that overflow are refused" {
 
 test "readings that follow no chain still give positive values" (seed: u8) {
   var rng = random.new(seed)
-  text = log_text(small_fridge()[..2], 5 * 300, (_, _) => 10.0.pow(5.0 * rng.float() - 2.0))
-  fit = to_log(log.parse(text), 4000.0) catch Problem.no_cooling { return }
-  expect values_of(fit.stages).all(value => value > 0.0 and value.is_finite())
+  loop {
+    text = log_text(small_fridge()[..2], 5 * 300, (_, _) => 10.0.pow(5.0 * rng.float() - 2.0))
+    fit = to_log(log.parse(text), 4000.0) catch Problem.no_cooling { continue }
+    expect values_of(fit.stages).all(value => value > 0.0 and value.is_finite())
+    return
+  }
 }
 
 // Each stage falls exponentially by itself, which no chain does.

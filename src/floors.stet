@@ -33,10 +33,13 @@ fn level_of(log: Log, stage: Size) -> F64? {
   if has_cooled(log, stage) and is_flat { level } else { none }
 }
 
+// Without this share to spare, a fall of exactly 2% would count or not by how its average rounds.
+const rounding = 1e-10
+
 // Whether a stage's average over the last fifth of the log is over 2% below its first reading.
 pub fn has_cooled(log: Log, stage: Size) -> Bool {
   first = log.rows[0].kelvin[stage]
-  first - average(log, stage, 0.8, 1.0) > first * reading_spread
+  first - average(log, stage, 0.8, 1.0) > first * (reading_spread + rounding)
 }
 
 // Returns the last row that's at or before nine tenths of the way through the log's time.

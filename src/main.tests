@@ -227,6 +227,10 @@ test "a bad log is refused, and nothing is printed" with scenarios {
       == refusal(1, "line 3: the time goes backwards, from 0:02:00 to 0:01:00")
     expect run_command("-", input: "t,a\n0:02:00,9\n")
       == refusal(1, "a fit needs rows at six or more different times")
+    expect run_command("", input: run_file("already-stalled.csv") + "0:00:00,45,46,47\n")
+      == refusal(1, "line 51: the time goes backwards, from 24:00:00 to 0:00:00")
+    expect run_command("", input: "t,a\n0:00:00,45\n1:00:00,45\n")
+      == refusal(1, "a fit needs rows at six or more different times")
     expect run_command("missing.csv") == refusal(2, "\"missing.csv\": no such file or folder")
   })
 }

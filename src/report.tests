@@ -95,8 +95,9 @@ test "wherever a log ends, just the floors that were assumed are in brackets" (
 test "in the longest chain, every floor below a weak link is in brackets, and none above it" {
   set_time_limit(120s)
   weak = each(0, 3, 7, 8)
+  weak_conductance = if weak == 0 { 0.1 } else { 0.01 }  // The plate has to cool by over 2%.
   stages = List.filled_by(log.max_stages, i => {
-    conductance = if i == weak { 0.01 } else { 16.0 }
+    conductance = if i == weak { weak_conductance } else { 16.0 }
     Stage { capacity: 1000.0, knee: 65.0, conductance, floor: 20.0, start: 295.0 }
   })
 
