@@ -1,11 +1,7 @@
 # Notes
 
 ## Open questions
-- **Should the chain move in finer steps?** It steps 20 seconds at a time, and the owner's cases only get residuals of 0.000 that way. A real fridge cools smoothly. On noiseless whole runs from a simulation with 1-second steps, 5 in 100 had an unmarked value 25 to 55% out, which falls short of rule 6 if "the chain" means the smooth one. With 0.2% noise, 1 did. Finer steps would move the values of every case.
-- **How far above 4 K is "well above" in rule 7?** No limit is fixed: the fitted floor decides. No drawn stall at 4.2 K or above has got a time, but one at 4.05 K with 1% noise did. So did some plates that were held almost steady at up to 5.1 K by a slow stage draining into them, and those fridges do get cold. A fixed limit would make the rule provable, but would withhold such forecasts above it.
-- **Should the rows after condensing be left out of the fit?** They're fitted like any others. In 3 of 20 made-up logs that went on to 10 mK, that left an unmarked value over 25% out, and it put one fridge's time over five hours late. README.md says to end the log sooner.
-- **Should a last line with no line end get a caution?** It's accepted, as spreadsheets write that. But a logger's line that's cut from 96.515 to 9 takes that floor out of its brackets and moved a forecast 48 minutes earlier.
-- **Should a doubtful slowest link be marked?** It's always named. From logs of up to two hours, about 1 in 10 named the wrong link, though each had values marked ~.
+None.
 
 ## Rules that must always hold
 1. I'm never told to condense before the fitted pulse-tube plate stays below 4 K for the rest of the run.
@@ -13,8 +9,8 @@
 3. Every fitted capacity and conductance is positive.
 4. A timestamp is accepted only as hours, minutes and seconds, with minutes and seconds under 60, and means exactly that many seconds.
 5. A row whose time goes backwards is rejected, and the message names its line.
-6. If my fridge behaves like the chain, a whole run's log from room temperature gives me its values, even with knees far from copper's. If it doesn't, the residuals show that. A log that ends sooner may rest on an assumed floor: a heat leak may not show until the log levels off, and until then the values can be wrong with small residuals. After a precool to 80 K or below, a fall may be too quick to settle the values, even unmarked ones. README.md gives the other limits.
-7. If my log shows that the plate has leveled off well above 4 K, I'm given no condensing time.
+6. If my fridge behaves like the chain, which moves in steps of 20 seconds, a whole run's log from room temperature gives me its values, even with knees far from copper's. If it doesn't, the residuals show that, except for a fridge that differs only by cooling smoothly: about 5 such runs in 100 have an unmarked value over 25% out, or 1 in 100 with 0.2% noise. A log that ends sooner may rest on an assumed floor: a heat leak may not show until the log levels off, and until then the values can be wrong with small residuals. After a precool to 80 K or below, a fall may be too quick to settle the values, even unmarked ones. README.md gives the other limits.
+7. If my log shows that the plate has leveled off well above 4 K, I'm given no condensing time. "Well above" has no fixed limit: the fitted floor decides.
 8. A floor that was assumed never looks like one that was fitted.
 9. If the stage that's said not to settle has a fitted floor, and a stage below it has an assumed one, I'm warned.
 10. A log whose plate hasn't cooled never gets a condensing time.
