@@ -14,16 +14,22 @@ None.
 8. A floor that was assumed never looks like one that was fitted.
 9. If the stage that's said not to settle has a fitted floor, and a stage below it has an assumed one, I'm warned.
 10. A log whose plate hasn't cooled never gets a condensing time.
+11. I'm never told to condense at or before a fitted row where a stage's latest real reading is too warm, or where it has had none.
+12. A start that was assumed never looks like one that was fitted.
+13. Rows before the fit begins are checked for bad lines, and then count for nothing, in any rule.
+14. A missing reading isn't a temperature, even if it looks like one. Each stage goes by its real readings alone.
 
 ## Other rules
 - The plate's capacity at 300 K is given and not fitted. It sets the scale, which temperatures can't.
 - Condensing also waits for every lower stage to stay below 10 K.
 - One backwards row refuses the whole log.
-- A log with more than 8 stages is refused.
-- An assumed floor is 3 K, or the stage's first reading if that is lower. It's held tightly and not exactly, so it may print as 3.003.
-- A stage has fallen below 10 K only if its last reading has. An earlier dip leaves its floor assumed.
+- Without `--stages`, a log with more than 8 columns after the time is refused.
+- `--stages` only looks at the columns after the first, so the time column's name neither matches nor counts as a repeat.
+- `--missing` may be given several times, and each adds a marker.
+- An assumed floor is 3 K, or the stage's first real reading if that is lower. It's held tightly and not exactly, so it may print as 3.003. So is an assumed start, which may move by a few kelvin.
+- A stage has fallen below 10 K only if its last real reading has. An earlier dip leaves its floor assumed.
 - A value that the log says little about stays near a guess: copper's knee of 65 K, and the plate's capacity.
 - Two rows may have the same time. Blank lines are skipped, but count toward line numbers.
 - A timestamp's fields may have any number of digits, and its hours may be up to 999,999,999.
-- A blank reading, or one that isn't above 0 K, is refused with its line.
-- A log needs rows at six different times.
+- A reading that's neither missing nor above 0 K is refused with its line. So is one that only rounds to 0, such as 1e-999.
+- A log needs rows at six different times from where the fit begins. If the fit never begins, the log has too few rows.
