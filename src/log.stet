@@ -13,6 +13,16 @@ pub type Log { pub readonly names: List<Text>, pub readonly rows: List<Row> }
   claim every row in @rows { row.kelvin.size == @names.size }
   claim every i in 1..@rows.size { @rows[i - 1].time <= @rows[i].time }
 
+type StageNames = List<Text> where 1 <= it.size <= max_stages
+
+// How a logger writes its file.
+pub data Layout {
+  stages: StageNames? = none,  // from the plate down, or else every column after the time
+}
+
+// Where a row has its stages' cells.
+type Columns = after_time | picked(places: List<Size>, row_size: Size)
+
 pub data BadLine { line: Size, problem: Problem }
 
 pub type Problem =
@@ -20,7 +30,10 @@ pub type Problem =
   | no_header
   | no_stages
   | too_many_stages
+  | no_column(name: Text)
+  | repeated_column(name: Text)
   | wrong_count(expected: Size, found: Size)
+  | wrong_cell_count(expected: Size, found: Size)
   | bad_timestamp(Text)
   | bad_temperature(Text)
   | backwards(previous: Seconds, time: Seconds)
@@ -35,7 +48,10 @@ fn describe(problem: Problem) -> LogLine {
     :no_header => "expected a header that names the columns, such as time,plate,still,mixing"
     :no_stages => "expected a time column and then a column for each stage, with commas between"
     :too_many_stages => "there are more than {max_stages} stages"
+    :no_column(name) => "no column after the time is named {name}"
+    :repeated_column(name) => "more than one column is named {name}"
     :wrong_count(expected, found) => "expected {expected} temperatures, but found {found}"
+    :wrong_cell_count(expected, found) => "expected {expected} cells, but found {found}"
     :bad_timestamp(cell) =>
       "the time {cell} isn't hours:minutes:seconds, with minutes and seconds under 60"
     :bad_temperature(cell) => "the temperature {cell} isn't a number of kelvin above 0"
@@ -64,18 +80,34 @@ spec fn time_of(text: Str, index: Int) -> Int? {
   timestamp.meaning((try cells.first()).trim())
 }
 
-spec fn has_header(text: Str) -> Bool {
-  record(text, 0) is some(header)
-    and 2 <= header.row.size <= 1 + max_stages
-    and time_of(text, 0) is none
+spec fn names_once(header: [Text], name: Str) -> Bool {
+  (any i in 1..header.size { header[i].trim() == name }) and every i in 1..header.size {
+    every j in 1..i { not (header[i].trim() == name and header[j].trim() == name) }
+  }
 }
 
-spec fn is_well_formed(text: Str, index: Int) -> Bool {
+spec fn has_stages(header: [Text], layout: Layout) -> Bool {
+  names = layout.stages else return 2 <= header.size <= 1 + max_stages
+  every name in names { names_once(header, name) }
+}
+
+spec fn is_stage(heading: Str, layout: Layout) -> Bool {
+  names = layout.stages else return true
+  any name in names { heading.trim() == name }
+}
+
+spec fn has_header(text: Str, layout: Layout) -> Bool {
+  record(text, 0) is some(header) and has_stages(header.row, layout) and time_of(text, 0) is none
+}
+
+spec fn is_well_formed(text: Str, layout: Layout, index: Int) -> Bool {
   record(text, 0) is some(header)
     and record(text, index) is some(reader)
     and reader.row.size == header.row.size
     and time_of(text, index) is not none
-    and every i in 1..reader.row.size { parse_kelvin(reader.row[i]) is not none }
+    and every i in 1..reader.row.size {
+      if is_stage(header.row[i], layout) { parse_kelvin(reader.row[i]) is not none }
+    }
 }
 
 spec fn goes_back(text: Str, index: Int) -> Bool {
@@ -86,10 +118,10 @@ spec fn goes_back(text: Str, index: Int) -> Bool {
 }
 
 // The record goes backwards, and nothing else is wrong with it or with any before it.
-spec fn is_first_fault(text: Str, index: Int) -> Bool {
+spec fn is_first_fault(text: Str, layout: Layout, index: Int) -> Bool {
   goes_back(text, index)
-    and has_header(text)
-    and (every i in 1..=index { is_well_formed(text, i) })
+    and has_header(text, layout)
+    and (every i in 1..=index { is_well_formed(text, layout, i) })
     and every i in 1..index { not goes_back(text, i) }
 }
 
@@ -97,7 +129,7 @@ spec fn starts_on(text: Str, index: Int, line: Int) -> Bool {
   record(text, index) is some(reader) and reader.line == line
 }
 
-pub fn parse(text: Str) -> Log {
+pub fn parse(text: Str, layout: Layout = Layout {}) -> Log {
   // An accepted log has a row for every record after the header, at exactly that record's time.
   claim if succeeds {
     record(text, result.rows.size + 1) is none
@@ -106,7 +138,7 @@ pub fn parse(text: Str) -> Log {
 
   // A row that goes backwards is refused with its own line, and no other row is refused for that.
   claim every index: Size {
-    if is_first_fault(text, index) {
+    if is_first_fault(text, layout, index) {
       fails BadLine { line, problem: :backwards(_, _) } and starts_on(text, index, line)
     }
   }
@@ -118,23 +150,25 @@ pub fn parse(text: Str) -> Log {
   var reader = csv.reader(text, ',')
   if not next_row(edit reader) { fail BadLine { line: 1, problem: :no_header } }
 
-  var log = from_header(reader.row, reader.line)
+  columns = find_columns(reader.row, layout, reader.line)
+  names = stage_cells(reader.row, columns, reader.line).map(cell => "{cell.trim()}")
+  var log = Log { names, rows: [] }
   while next_row(edit reader) {
     invariant record(text, log.rows.size) is some(current) and identical(current, reader)
     invariant every i, kept in log.rows { time_of(text, i + 1) is some(time) and time == kept.time }
     invariant every index: Size {
-      if is_first_fault(text, index) {
-        index > log.rows.size and is_well_formed(text, log.rows.size + 1)
+      if is_first_fault(text, layout, index) {
+        index > log.rows.size and is_well_formed(text, layout, log.rows.size + 1)
       }
     }
 
     spec next = log.rows.size + 1
     prove starts_on(text, next, reader.line)
-    row = parse_row(reader.row, reader.line)
+    row = parse_row(reader.row, columns, reader.line)
     prove time_of(text, next) is some(time) and time == row.time
     prove goes_back(text, next) == (log.rows.last() is some(previous) and row.time < previous.time)
     prove every index: Size {
-      if is_first_fault(text, index) and goes_back(text, next) { index == next }
+      if is_first_fault(text, layout, index) and goes_back(text, next) { index == next }
     }
 
     log.add(row, reader.line)
@@ -147,18 +181,41 @@ fn next_row(edit reader: csv.Reader) -> Bool {
   reader.next() catch e { fail BadLine { line: e.line, problem: :not_csv(e.kind) } }
 }
 
-fn from_header(cells: [Text], line: Size) -> Log {
-  if cells.size < 2 { fail BadLine { line, problem: :no_stages } }
-  if timestamp.parse(cells[0].trim()) is not none { fail BadLine { line, problem: :no_header } }
-  if cells.size > 1 + max_stages { fail BadLine { line, problem: :too_many_stages } }
+fn find_columns(header: [Text], layout: Layout, line: Size) -> Columns {
+  if header.size < 2 and layout.stages is none { fail BadLine { line, problem: :no_stages } }
+  if timestamp.parse(header[0].trim()) is not none { fail BadLine { line, problem: :no_header } }
+  if layout.stages is some(names) {
+    return :picked(names.map(name => find_column(header, name, line)), header.size)
+  }
 
-  Log { names: cells[1..].map(cell => "{cell.trim()}"), rows: [] }
+  if header.size > 1 + max_stages { fail BadLine { line, problem: :too_many_stages } }
+  :after_time
 }
 
-fn parse_row(cells: [Text], line: Size) -> Row {
+fn find_column(header: [Text], name: Str, line: Size) -> Size {
+  var found: Size? = none
+  for i in 1..header.size {
+    if header[i].trim() != name { continue }
+    if found is not none { fail BadLine { line, problem: :repeated_column(name) } }
+    found = i
+  }
+
+  found else fail BadLine { line, problem: :no_column(name) }
+}
+
+fn stage_cells(cells: [Text], columns: Columns, line: Size) -> List<Text> {
+  :picked(places, row_size) = columns else return copy cells[1..]
+  if cells.size != row_size {
+    fail BadLine { line, problem: :wrong_cell_count(row_size, cells.size) }
+  }
+
+  places.map(place => cells[place])
+}
+
+fn parse_row(cells: [Text], columns: Columns, line: Size) -> Row {
   time = timestamp.parse(cells[0].trim())
     else fail BadLine { line, problem: :bad_timestamp(cells[0]) }
-  kelvin = cells[1..].map(cell => {
+  kelvin = stage_cells(cells, columns, line).map(cell => {
     parse_kelvin(cell) else fail BadLine { line, problem: :bad_temperature(cell) }
   })
 

@@ -1,5 +1,5 @@
-fn complaint(text: Str) -> Text {
-  _ = parse(text) catch e { return "{e}" }
+fn complaint(text: Str, layout: Layout = Layout {}) -> Text {
+  _ = parse(text, layout) catch e { return "{e}" }
   "accepted"
 }
 
@@ -78,4 +78,34 @@ test "damaged text is read or refused, and never panics" (position: u16, byte: u
   var bytes = copy "time,\"a\",b\r\n0:00:00,295,2.9e2\n\n1:01:00,280,290\n".bytes
   bytes[Int(position) % bytes.size] = byte
   _ = complaint(bytes.utf8_lossy())
+  _ = complaint(bytes.utf8_lossy(), named(["b", "a"]))
+}
+
+fn named(take stages: List<Text>) -> Layout { Layout { stages } }
+
+test "named stages are read in the order given, whatever the other columns hold" {
+  log = parse(
+    "t,x,x,,mixing,Plate,a,b,c, plate ,note\n0:01:00,on,-3,,7,8,nan,0,\"1,2\",9,ok\n",
+    named(["plate", "mixing"]),
+  )
+  expect log.names == ["plate", "mixing"]
+  expect log.rows == [Row { time: 60, kelvin: [9.0, 7.0] }]
+}
+
+test "a named stage needs exactly one column after the time" {
+  expect complaint(each("t,a,B", "t,a,bb", "b,a", "t;a;b"), named(["b", "a"]))
+    == "line 1: no column after the time is named b"
+  expect complaint("\nt,b,a, b", named(["a", "b"])) == "line 2: more than one column is named b"
+  expect parse("0:00:00,295\n", named(["295"])) fails BadLine { line: 1, problem: :no_header }
+}
+
+test "with named stages, a bad row is still refused" {
+  layout = named(["b"])
+  expect complaint("t,a,b,c\n0:00:00,1\n", layout) == "line 2: expected 4 cells, but found 2"
+  expect complaint("t,a,b,c\n0:00:00,1,2\n", layout) == "line 2: expected 4 cells, but found 3"
+  expect complaint("t,a,b,c\n0:00:00,1,2,3,\n", layout) == "line 2: expected 4 cells, but found 5"
+  expect complaint("t,a,b\n0:00:00,x,y\n", layout)
+    == "line 2: the temperature y isn't a number of kelvin above 0"
+  expect complaint("t,a,b\n0:00:01,x,2\n0:00:00,x,2\n", layout)
+    == "line 3: the time goes backwards, from 0:00:01 to 0:00:00"
 }

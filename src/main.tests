@@ -240,3 +240,28 @@ test "the plate's capacity is a positive number" with scenarios {
     expect run_command("run.csv --plate-capacity {each("0", "-5", "nan", "inf")}").exit_code == 2
   })
 }
+
+test "--stages picks the stages out of a logger's columns" with scenarios {
+  input = log_text(small_fridge(), 8 * hour, (_, kelvin) => kelvin).lines().map(line => {
+    cells = line.split(',').list()
+    "{cells[0]},{cells[3]},idle,{cells[1]},{cells[2]}{",-1".repeat(9)}\n"
+  })
+
+  with_tool(() => {
+    expect run_command("--stages ' plate, still ,mixing'", input: input.join(""))
+      == CommandResult { stdout: whole_report + "\n" }
+    expect run_command("--stages 'plate,Mischkammer (µK)' run.csv")
+      == refusal(1, "line 1: no column after the time is named \"Mischkammer (µK)\"")
+  })
+}
+
+test "--stages takes up to 8 different names, and no empty one" with scenarios {
+  with_tool(() => {
+    for names in ["", " ", "plate,", "plate, ,still", "plate,still, plate", "a,b,c,d,e,f,g,h,i"] {
+      expect run_command("--stages '{names}' run.csv").exit_code == 2
+    }
+
+    expect run_command("--stages a,b,c,d,e,f,g,h", input: "t,i,h,g,f,e,d,c,b,a\n")
+      == refusal(1, "a fit needs rows at six or more different times")
+  })
+}
