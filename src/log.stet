@@ -177,6 +177,17 @@ pub fn parse(text: Str, layout: Layout = Layout {}) -> Log {
   log
 }
 
+// Returns the log from the row where the fit begins. It has no rows if there's no such row.
+pub fn Log.fitted_part(self, from: Seconds) -> Log {
+  spec skipped = @rows.size - result.rows.size
+  claim result.names == @names and skipped >= 0 and identical(result.rows, @rows[skipped..])
+  claim every row in @rows[..skipped] { row.time < from }
+  claim if result.rows.first() is some(row) { row.time >= from }
+
+  first = @rows.find_where(row => row.time >= from) else @rows.size
+  Log { names: @names, rows: copy @rows[first..] }
+}
+
 fn next_row(edit reader: csv.Reader) -> Bool {
   reader.next() catch e { fail BadLine { line: e.line, problem: :not_csv(e.kind) } }
 }

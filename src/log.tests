@@ -109,3 +109,9 @@ test "with named stages, a bad row is still refused" {
   expect complaint("t,a,b\n0:00:01,x,2\n0:00:00,x,2\n", layout)
     == "line 3: the time goes backwards, from 0:00:01 to 0:00:00"
 }
+
+test "the fit begins at the first row at or after a time" {
+  log = parse("t,a\n0:01:00,9\n0:02:00,8\n0:02:00,7\n0:03:00,6\n")
+  (from, skipped) = each((0, 0), (60, 0), (61, 1), (120, 1), (180, 3), (181, 4))
+  expect log.fitted_part(Seconds(from)).rows == log.rows[skipped..]
+}

@@ -1,4 +1,4 @@
-// cooldown [--plate-capacity J_PER_K] [--stages NAMES] [LOG]
+// cooldown [--plate-capacity J_PER_K] [--stages NAMES] [--from TIME] [LOG]
 import cli
 import io
 import ./chain
@@ -6,6 +6,7 @@ import ./condensing
 import ./fit
 import ./log
 import ./report
+import ./timestamp
 
 type Capacity = F64 where it > 0.0, "must be above 0"
 
@@ -16,6 +17,10 @@ type StageList = Text
 
 fn names_in(list: Str) -> List<Text> { list.split(',').map(name => "{name.trim()}") }
 
+type Time = Text
+  where timestamp.parse(it) is not none,
+    "must be hours:minutes:seconds, with minutes and seconds under 60"
+
 // Fits a chain of stages to a dilution refrigerator's cooldown log, and predicts when condensing
 // may start. The log is CSV with a header. Each row has hours:minutes:seconds, and then each
 // stage's temperature in kelvin, from the pulse-tube plate down to the mixing chamber.
@@ -23,20 +28,25 @@ data Options {
   log: cli.FileOrDash?,  // the log, or else standard input
   plate_capacity: Capacity = 4000.0,  // the plate's heat capacity at 300 K, which sets the scale
   stages: StageList?,  // the stages' columns from the plate down, with commas between
+  from: Time = "0:00:00",  // fit only the rows at or after this timestamp
 }
 
 Options is cli.Cli {
-  log as "LOG", plate_capacity as "--plate-capacity J_PER_K", stages as "--stages NAMES"
+  log as "LOG",
+  plate_capacity as "--plate-capacity J_PER_K",
+  stages as "--stages NAMES",
+  from as "--from TIME"
 }
 
-// Apart from the help, all that's printed is the report on the parsed log, with that log's fit and
-// the time that they predict.
+// Apart from the help, all that's printed is the report on the parsed log's fitted part, with its
+// fit and the time that they predict.
 claim never uses Stdout except [io.write_stdout, cli.read, cli.report]
 
 claim before io.write_stdout(output) {
-  any log.parse(_, _) returned readings {
+  any log.Log.fitted_part(whole, _) returned readings {
     any fit.to_log(fitted_to, _) returned fitted {
-      identical(fitted_to, readings)
+      (any log.parse(_, _) returned parsed { identical(parsed, whole) })
+        and identical(fitted_to, readings)
         and condensing.predict(fitted.stages, readings) returns prediction
         and output == report.text(readings, fitted, prediction)
     }
@@ -46,7 +56,9 @@ claim before io.write_stdout(output) {
 fn run(options: Options) -> Text {
   // A logger may name its columns in an old encoding, and that's no reason to refuse its numbers.
   text = io.reader_or_stdin(options.log?.path()).read_all().utf8_lossy()
-  readings = log.parse(text, log.Layout { stages: options.stages.map(list => names_in(list)) })
+  layout = log.Layout { stages: options.stages.map(list => names_in(list)) }
+  from = timestamp.parse(options.from) else panic("a Time is a timestamp")
+  readings = log.parse(text, layout).fitted_part(from)
   fitted = fit.to_log(readings, options.plate_capacity)
   report.text(readings, fitted, condensing.predict(fitted.stages, readings))
 }

@@ -54,9 +54,9 @@ fn run_file(name: Str) -> Text {
   contents.utf8_lossy()
 }
 
-fn expect_report(name: Str) {
+fn expect_report(name: Str, options: Str = "") {
   scenarios.run(main, autostart: false, files: [("run.csv", run_file("{name}.csv"))], () => {
-    expect run_command("run.csv") == CommandResult { stdout: run_file("{name}.txt") }
+    expect run_command("{options} run.csv") == CommandResult { stdout: run_file("{name}.txt") }
   })
 }
 
@@ -263,5 +263,27 @@ test "--stages takes up to 8 different names, and no empty one" with scenarios {
 
     expect run_command("--stages a,b,c,d,e,f,g,h", input: "t,i,h,g,f,e,d,c,b,a\n")
       == refusal(1, "a fit needs rows at six or more different times")
+  })
+}
+
+test "--from leaves out a logger's idle hours, and times stay on its clock" with scenarios {
+  expect_report("logger-columns", "--stages '4K plate, still,mixing' --from 2:45:00")
+}
+
+test "rows before --from are checked, and then count for nothing" with scenarios {
+  with_tool(() => {
+    expect run_command("--from 1:00:00", input: "t,a\n0:00:00,-1\n")
+      == refusal(1, "line 2: the temperature -1 isn't a number of kelvin above 0")
+    expect run_command("--from {each("7:35:01", "9:00:00")} run.csv")
+      == refusal(1, "a fit needs rows at six or more different times")
+    expect run_command("--from 7:35:00 run.csv").stderr.ends_with("no cooldown to fit\n")
+  })
+}
+
+test "--from takes a timestamp" with scenarios {
+  with_tool(() => {
+    for time in ["", "2", "2:00", "2:60:00", "2:00:60", "-1:00:00", "1000000000:00:00"] {
+      expect run_command("--from '{time}' run.csv").exit_code == 2
+    }
   })
 }
