@@ -34,20 +34,20 @@ pub fn to_log(log: Log, plate_capacity: F64) -> Fit {
   claim if succeeds {
     result.is_floor_assumed.size == log.names.size
       and every i, is_assumed in result.is_floor_assumed {
-        is_assumed == (floors.evidence_of(log, i) is :still_warm)
+        is_assumed == (floors.evidence_of(log.readings(i)) is :still_warm)
       }
   }
 
   // A log is refused for not cooling exactly when its plate hasn't, unless it's too short to tell.
   claim (fails Problem.no_cooling)
-    == (log.rows.chunks_by(row => row.time).size >= 6 and not floors.has_cooled(log, 0))
-  claim if succeeds { floors.has_cooled(log, 0) }
+    == (log.rows.chunks_by(row => row.time).size >= 6 and not floors.has_cooled(log.readings(0)))
+  claim if succeeds { floors.has_cooled(log.readings(0)) }
 
   if log.rows.chunks_by(row => row.time).size <= values_per_stage { fail Problem.too_short }
-  if not floors.has_cooled(log, 0) { fail Problem.no_cooling }
+  if not floors.has_cooled(log.readings(0)) { fail Problem.no_cooling }
 
   times = log.rows.map(row => Size(row.time - log.rows[0].time))
-  evidence = List.filled_by(log.names.size, i => floors.evidence_of(log, i))
+  evidence = List.filled_by(log.names.size, i => floors.evidence_of(log.readings(i)))
   var solution = search(log, times, priors(log, plate_capacity, evidence), evidence)
     else fail Problem.out_of_range
   if fit_without_stalls(log, times, plate_capacity, evidence) is some(drained) {

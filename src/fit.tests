@@ -89,7 +89,10 @@ fn expect_far_values_marked(stages: [Stage<F64>], minutes: Int, noise: F64, edit
   var seconds = Size(minutes * 60)
   loop {
     text = log_text(stages, seconds, (_, kelvin) => kelvin * (1.0 + noise * rng.normal()), 60)
-    if floors.has_cooled(log.parse(text), 0) { return expect_within_or_marked(text, stages, 2.0) }
+    if floors.has_cooled(log.parse(text).readings(0)) {
+      return expect_within_or_marked(text, stages, 2.0)
+    }
+
     seconds += 60
   }
 }

@@ -1,10 +1,10 @@
 import random
 import ./timestamp
 
-// A log of one stage. `kelvin` gives its reading at each of the minutes.
-fn log_at(minutes: [Int], kelvin: fn(F64) -> F64) -> Log {
+// A stage's readings. `kelvin` gives the one at each of the minutes.
+fn readings_at(minutes: [Int], kelvin: fn(F64) -> F64) -> List<Reading> {
   rows = minutes.map(minute => "{timestamp.format(Size(minute * 60))},{kelvin(F64(minute))}\n")
-  log.parse("time,plate\n" + rows.join(""))
+  log.parse("time,plate\n" + rows.join("")).readings(0)
 }
 
 fn minutes_to(end: Size) -> List<Int> { List.filled_by(end + 1, minute => minute) }
@@ -14,39 +14,42 @@ fn settling(floor: F64, minute: F64) -> F64 { floor + (295.0 - floor) * (-minute
 test "noise doesn't hide a stall, however warm or cold it is" (seed: u8) {
   floor = each(5.0, 12.0, 150.0, 250.0, 280.0)
   var rng = random.new(seed)
-  noisy = log_at(minutes_to(200), minute => {
+  noisy = readings_at(minutes_to(200), minute => {
     settling(floor, minute) * (1.0 + 0.002 * rng.normal()) + 0.1 * rng.normal()
   })
 
-  expect level_of(noisy, 0) is some(level) and level.is_near(floor, 0.5)
+  expect level_of(noisy) is some(level) and level.is_near(floor, 0.5)
 }
 
 test "a stage that cools steadily hasn't leveled off, however little it has fallen" (seed: u8) {
   fall = each(0.0, 1.0, 4.0, 7.0, 20.0, 50.0, 140.0, 290.0)
   var rng = random.new(seed)
-  noisy = log_at(minutes_to(100), minute => {
+  noisy = readings_at(minutes_to(100), minute => {
     (295.0 - fall * minute / 100.0) * (1.0 + 0.002 * rng.normal())
   })
 
-  expect level_of(noisy, 0) is none
+  expect level_of(noisy) is none
 }
 
 test "a stage has to fall by over 2% to level off" {
-  expect level_of(log_at(minutes_to(100), minute => settling(289.0, minute)), 0) is not none
-  expect level_of(log_at(minutes_to(100), minute => settling(289.2, minute)), 0) is none
+  expect level_of(readings_at(minutes_to(100), minute => settling(289.0, minute))) is not none
+  expect level_of(readings_at(minutes_to(100), minute => settling(289.2, minute))) is none
 }
 
 test "a fall of exactly 2% isn't cooling, however many rows show it" {
   (first, level) = each((300.0, 294.0), (295.0, 289.1), (100.0, 98.0), (45.0, 44.1))
   for end in 5..60 {
-    expect not has_cooled(
-      log_at(minutes_to(end), minute => if minute == 0.0 { first } else { level }),
-      0,
-    )
-    expect has_cooled(
-      log_at(minutes_to(end), minute => if minute == 0.0 { first } else { level - 1e-6 }),
-      0,
-    )
+    expect not has_cooled(readings_at(minutes_to(end), minute => if minute == 0.0 {
+      first
+    } else {
+      level
+    }))
+
+    expect has_cooled(readings_at(minutes_to(end), minute => if minute == 0.0 {
+      first
+    } else {
+      level - 1e-6
+    }))
   }
 }
 
@@ -56,33 +59,37 @@ test "a stage has cooled if its average over the last fifth of the time is over 
 ) {
   var rng = random.new(seed)
   minutes = ([0, 100] + List.filled_by(rng.between(4, 30), _ => rng.between(1, 99))).sorted()
-  run = log_at(minutes, minute => if minute == 0.0 { 200.0 } else { 192.0 + 8.0 * rng.float() })
+  run = readings_at(minutes, minute => if minute == 0.0 {
+    200.0
+  } else {
+    192.0 + 8.0 * rng.float()
+  })
 
   var sum = 0.0
   for minute in 80..100 {
     second = minute * 60 + 30
-    before = run.rows.last_where(row => row.time < second) else panic("the first row is")
-    after = run.rows.first_where(row => row.time > second) else panic("the last row is")
+    before = run.last_where(row => row.time < second) else panic("the first row is")
+    after = run.first_where(row => row.time > second) else panic("the last row is")
     share = F64(second - before.time) / F64(after.time - before.time)
-    sum += before.kelvin[0] * (1.0 - share) + after.kelvin[0] * share
+    sum += before.kelvin * (1.0 - share) + after.kelvin * share
   }
 
-  expect has_cooled(run, 0) == (sum / 20.0 < 196.0)
+  expect has_cooled(run) == (sum / 20.0 < 196.0)
 }
 
 test "a cold stage that's still falling hasn't leveled off, though its fall is mostly over" {
-  expect level_of(log_at(minutes_to(100), minute => settling(20.0 - minute / 20.0, minute)), 0)
+  expect level_of(readings_at(minutes_to(100), minute => settling(20.0 - minute / 20.0, minute)))
     is none
 }
 
 test "a stage that's warming again hasn't leveled off" {
-  expect level_of(log_at(minutes_to(100), minute => settling(200.0 + minute / 2.0, minute)), 0)
+  expect level_of(readings_at(minutes_to(100), minute => settling(200.0 + minute / 2.0, minute)))
     is none
 }
 
 test "below half its first reading, a stage only has to hold for the last tenth of the time" {
-  sudden = log_at(minutes_to(100), minute => max(295.0 - 3.0 * minute, 25.0))
-  expect level_of(sudden, 0) == 25.0
+  sudden = readings_at(minutes_to(100), minute => max(295.0 - 3.0 * minute, 25.0))
+  expect level_of(sudden) == 25.0
 }
 
 test "the last tenth begins at the last row that's at or before nine tenths of the time" {
@@ -94,17 +101,17 @@ test "the last tenth begins at the last row that's at or before nine tenths of t
     (minutes_to(0) + [89, 91, 100], 1),
     (minutes_to(0) + [91, 100], 0),
   ] {
-    expect late_row(log_at(minutes.map(minute => start + minute), _ => 45.0)) == row
+    expect late_reading(readings_at(minutes.map(minute => start + minute), _ => 45.0)) == row
   }
 }
 
 test "uneven rows neither make a stall nor hide one" {
   burst = minutes_to(5).map(i => i * 200) + minutes_to(30).map(i => 1000 + i / 2)
-  expect level_of(log_at(burst, minute => 295.0 - minute / 10.0), 0) is none
+  expect level_of(readings_at(burst, minute => 295.0 - minute / 10.0)) is none
 
   gap = minutes_to(60) + [1000]
-  expect level_of(log_at(gap, minute => 295.0 - minute / 10.0), 0) is none
-  expect level_of(log_at(gap, minute => settling(220.0, minute)), 0) is some(level)
+  expect level_of(readings_at(gap, minute => 295.0 - minute / 10.0)) is none
+  expect level_of(readings_at(gap, minute => settling(220.0, minute))) is some(level)
     and level.is_near(220.0, 0.1)
 }
 
@@ -124,8 +131,8 @@ test "logging faster for a while doesn't change whether or where a stage has lev
   (start, end) = each((0, from), (from, 1000), (990, 1000), (from, min(from + 100, 1000)))
   dense = (sparse + minutes_to(1000)[start..end]).sorted()
 
-  expected = level_of(log_at(sparse, minute => between(readings, minute / 100.0)), 0)
-  found = level_of(log_at(dense, minute => between(readings, minute / 100.0)), 0)
+  expected = level_of(readings_at(sparse, minute => between(readings, minute / 100.0)))
+  found = level_of(readings_at(dense, minute => between(readings, minute / 100.0)))
   if expected is some(level) {
     expect found is some(same) and same.is_near(level, 1e-6)
   } else {
@@ -139,9 +146,9 @@ fn between(readings: [F64], position: F64) -> F64 {
 }
 
 test "a stage that's still cooling has its floor assumed unless its last reading is below 10 K" {
-  expect evidence_of(log_at(minutes_to(10), minute => 19.9 - minute), 0) == :nearly_cold
-  expect evidence_of(log_at(minutes_to(10), minute => 20.0 - minute), 0) == :still_warm
+  expect evidence_of(readings_at(minutes_to(10), minute => 19.9 - minute)) == :nearly_cold
+  expect evidence_of(readings_at(minutes_to(10), minute => 20.0 - minute)) == :still_warm
 
-  dip = log_at(minutes_to(10), minute => if minute == 2.0 { 5.0 } else { 295.0 - minute })
-  expect evidence_of(dip, 0) == :still_warm
+  dip = readings_at(minutes_to(10), minute => if minute == 2.0 { 5.0 } else { 295.0 - minute })
+  expect evidence_of(dip) == :still_warm
 }

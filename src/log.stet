@@ -8,6 +8,9 @@ pub const max_stages = 8
 // The temperature of every stage at one time, from the plate down.
 pub data Row { time: Seconds, kelvin: List<F64> }
 
+// One stage's temperature at one time.
+pub data Reading { time: Seconds, kelvin: F64 }
+
 pub type Log { pub readonly names: List<Text>, pub readonly rows: List<Row> }
   claim 1 <= @names.size <= max_stages
   claim every row in @rows { row.kelvin.size == @names.size }
@@ -186,6 +189,10 @@ pub fn Log.fitted_part(self, from: Seconds) -> Log {
 
   first = @rows.find_where(row => row.time >= from) else @rows.size
   Log { names: @names, rows: copy @rows[first..] }
+}
+
+pub fn Log.readings(self, stage: Size) -> List<Reading> {
+  @rows.map(row => Reading { time: row.time, kelvin: row.kelvin[stage] })
 }
 
 fn next_row(edit reader: csv.Reader) -> Bool {
