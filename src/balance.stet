@@ -4,7 +4,8 @@
 // stage's knee, that's linear in the other unknowns, so every knee can be tried, one stage at a
 // time from the bottom up. A search can't do that: two knees far apart may each look best nearby.
 import ./chain { HeatCurve, Stage }
-import ./log { Log, Row }
+import ./gaps { FullRow }
+import ./log { Log }
 
 // Noise can make a wrong knee balance best, so runners-up are kept while their costs are this
 // close.
@@ -13,11 +14,14 @@ const max_extra_cost = 30.0
 
 // Returns copies of `usual` with capacities, knees and conductances that balance the log, the best
 // first. There are none if some stage has no positive ones, as when it has hardly cooled.
-pub fn estimates(log: Log, times: [Size], usual: [Stage<F64>]) -> List<List<Stage<F64>>> {
-  rows = log.rows[..rows_of_fall(log)]
+pub fn estimates(log: Log, usual: [Stage<F64>]) -> List<List<Stage<F64>>> {
+  full_rows = gaps.bridged(log, 0, usual.size - 1)
+  if full_rows.is_empty() { return [] }
+
+  rows = full_rows[..rows_of_fall(full_rows)]
   var chains: List<List<Link>> = [[]]  // Each runs from the latest stage down.
   for i in reverse 0..usual.size {
-    balance = Balance.new(rows, times, usual, i)
+    balance = Balance.new(rows, usual, i)
     var longer = List<List<Link>>()
     for below in chains {
       for link in balance.best_links(below.first()) { longer.push([link] + below) }
@@ -47,8 +51,8 @@ fn stages_of(links: [Link], usual: [Stage<F64>]) -> List<Stage<F64>> {
 
 // Counts the rows until the lowest stage has made 99% of its fall, and a few more. The rest say
 // nothing about capacities.
-fn rows_of_fall(log: Log) -> Size {
-  kelvin = log.rows.map(row => row.kelvin[log.names.size - 1])
+fn rows_of_fall(rows: [FullRow]) -> Size {
+  kelvin = rows.map(row => row.kelvin[row.kelvin.size - 1])
   last = kelvin[kelvin.size - 1]
   end = kelvin.find_where(reading => reading <= last + 0.01 * (kelvin[0] - last))
     else panic("the first reading or the last is that low")
@@ -92,7 +96,8 @@ fn falls(values: [F64]) -> List<F64> {
 // next, and divided by the link's conductance.
 type Balance { usual: Stage<F64>, kelvin: List<F64>, weights: List<F64>, carried: List<F64> }
 
-fn Balance.new(rows: [Row], times: [Size], usual: [Stage<F64>], stage: Size) -> Balance {
+fn Balance.new(rows: [FullRow], usual: [Stage<F64>], stage: Size) -> Balance {
+  times = rows.map(row => row.elapsed)
   kelvin = rows.map(row => row.kelvin[stage])
   drops = rows.map(row => {
     above = if stage == 0 { 0.0 } else { row.kelvin[stage - 1] - usual[stage - 1].floor }

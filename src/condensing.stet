@@ -40,7 +40,16 @@ pub fn predict(stages: [Stage<F64>], log: Log) -> Prediction {
 
   // Every row that has the plate at 4 K or above comes before the predicted time.
   claim if succeeds and result is :at(time) {
-    every row in log.rows { row.kelvin[0] < 4.0 or row.time < time }
+    every row in log.rows {
+      if row.kelvin[0] is some(kelvin) { kelvin < 4.0 or row.time < time }
+    }
+  }
+
+  // So does every row where a stage's latest real reading is too warm, or where it has had none.
+  claim if succeeds and result is :at(time) {
+    every i, row in log.rows {
+      every stage in 0..log.names.size { is_known_cold(log, i, stage) or row.time < time }
+    }
   }
 
   // All that `decide` claims holds of the whole fitted run and the whole log.
@@ -76,13 +85,41 @@ pub fn last_warm_reading(log: Log) -> (Size, Size)? {
   none
 }
 
+// A stage's real reading in this row, or else its latest one before that.
+spec fn latest_reading(log: Log, index: Int, stage: Int) -> F64? {
+  if index < 0 { return none }
+  (try (try log.rows.get(index)).kelvin.get(stage)) else latest_reading(log, index - 1, stage)
+}
+
+spec fn is_known_cold(log: Log, index: Int, stage: Int) -> Bool {
+  latest_reading(log, index, stage) is some(kelvin) and kelvin < if stage == 0 { 4.0 } else { 10.0 }
+}
+
+// A missing reading counts as the stage's latest real one, or as too warm if there's been none.
 fn samples_of(log: Log) -> List<Sample> {
   claim result.size == log.rows.size
   claim every i, row in log.rows {
-    result[i].time == row.time and identical(result[i].kelvin, row.kelvin)
+    result[i].time == row.time and stands_for(result[i].kelvin, log, i)
   }
 
-  log.rows.map(row => Sample { time: row.time, kelvin: row.kelvin })
+  var samples = List<Sample>(), latest = List.filled(log.names.size, F64.infinity())
+  for index, row in log.rows {
+    invariant samples.size == index and stands_for(latest, log, index - 1)
+    invariant every i, sample in samples {
+      sample.time == log.rows[i].time and stands_for(sample.kelvin, log, i)
+    }
+
+    latest = List.filled_by(latest.size, stage => row.kelvin[stage] else latest[stage])
+    samples.push(Sample { time: row.time, kelvin: latest })
+  }
+
+  samples
+}
+
+spec fn stands_for(kelvin: [F64], log: Log, index: Int) -> Bool {
+  kelvin.size == log.names.size and every stage in 0..kelvin.size {
+    (kelvin[stage] < limit_of(stage)) == is_known_cold(log, index, stage)
+  }
 }
 
 // Returns every step of the simulation. The curve between two steps is straight, so it's below a

@@ -113,3 +113,16 @@ test "a log that lies on the fitted curve gets the same time, whatever second it
     expect predict(stages, log.parse("{start}{end},{row.join(",")}")) == :at(time)
   }
 }
+
+// The fit is cold throughout, so the log alone decides.
+fn predict_from(rows: Str) -> Prediction {
+  predict([stage_from(3.0, 3.0), stage_from(3.0, 3.0)], log.parse("t,plate,mixing\n" + rows))
+}
+
+test "a missing reading is too warm unless the latest real one was cold enough" {
+  expect predict_from("0:0:0,3,\n0:1:0,3,0\n0:2:0,3,9") == :at(80)
+  expect predict_from("0:0:0,3,9\n0:1:0,3,10\n0:2:0,3,\n0:3:0,3,9") == :at(140)
+  expect predict_from("0:0:0,4,9\n0:1:0,,9\n0:2:0,3,9") == :at(80)
+  expect predict_from("0:0:0,4,10\n0:1:0,3,9\n0:2:0,,\n0:3:0,,") == :at(20)
+  expect predict_from("0:0:0,3,10\n0:1:0,3,\n0:2:0,3,") == :contradicted
+}

@@ -5,6 +5,7 @@ import extra/dual { Dual }
 import ./balance
 import ./chain { Stage }
 import ./floors { Evidence, reading_spread }
+import ./gaps
 import ./least_squares { Prior, Solution, Sums, max_iterations, minimize }
 import ./log { Log, max_stages }
 
@@ -23,6 +24,9 @@ pub table Problem | message: LogLine {
   out_of_range    | "the temperatures or the plate's capacity are too extreme to simulate"
 }
 
+// A stage doesn't have real readings at six different times.
+pub data TooFewReadings { name: Text }
+
 const values_per_stage = 5
 const max_unknowns = values_per_stage * max_stages
 
@@ -38,12 +42,28 @@ pub fn to_log(log: Log, plate_capacity: F64) -> Fit {
       }
   }
 
+  // Unless it has too few rows, a log is refused for the topmost stage with too few readings.
+  spec has_rows = log.rows.chunks_by(row => row.time).size >= 6
+  spec has_readings = every stage in 0..log.names.size { times_read(log, stage) >= 6 }
+  claim (fails TooFewReadings) == (has_rows and not has_readings)
+  claim if fails TooFewReadings { name } {
+    any stage in 0..log.names.size {
+      name == log.name(stage)
+        and times_read(log, stage) < 6
+        and every above in 0..stage { times_read(log, above) >= 6 }
+    }
+  }
+
   // A log is refused for not cooling exactly when its plate hasn't, unless it's too short to tell.
   claim (fails Problem.no_cooling)
-    == (log.rows.chunks_by(row => row.time).size >= 6 and not floors.has_cooled(log.readings(0)))
+    == (has_rows and has_readings and not floors.has_cooled(log.readings(0)))
   claim if succeeds { floors.has_cooled(log.readings(0)) }
 
   if log.rows.chunks_by(row => row.time).size <= values_per_stage { fail Problem.too_short }
+  for stage in 0..log.names.size {
+    if times_read(log, stage) <= values_per_stage { fail TooFewReadings { name: log.name(stage) } }
+  }
+
   if not floors.has_cooled(log.readings(0)) { fail Problem.no_cooling }
 
   times = log.rows.map(row => Size(row.time - log.rows[0].time))
@@ -69,6 +89,10 @@ pub fn to_log(log: Log, plate_capacity: F64) -> Fit {
   }
 }
 
+fn times_read(log: Log, stage: Size) -> Size {
+  log.readings(stage).chunks_by(reading => reading.time).size
+}
+
 fn stages_of<T: Float>(values: [T]) -> List<Stage<T>> {
   List.filled_by(values.size / values_per_stage, i => {
     own = values[i * values_per_stage..]
@@ -92,7 +116,8 @@ const usual_floor = 3.0
 // Returns the priors on the logarithms, in the order that `stages_of` reads them.
 fn priors(log: Log, plate_capacity: F64, evidence: [Evidence]) -> List<Prior> {
   var priors = List<Prior>()
-  for i, start in log.rows[0].kelvin {
+  for i in 0..log.names.size {
+    start = log.rows[0].kelvin[i] else max(log.first_kelvin(i), log.first_kelvin(0))
     capacity_behind_link = plate_capacity * F64(log.names.size - i)
     priors.extend([
       Prior { center: plate_capacity.ln(), spread: 2.0 },
@@ -110,9 +135,7 @@ fn priors(log: Log, plate_capacity: F64, evidence: [Evidence]) -> List<Prior> {
 // the fridge ever gets cold. So it's only free once the log comes near it.
 fn floor_prior(log: Log, stage: Size, evidence: Evidence) -> Prior {
   // A stage that started below its floor could drag a neighbor under absolute zero.
-  first = log.rows[0].kelvin[stage]
-  last = log.rows[log.rows.size - 1].kelvin[stage]
-  guess = min(usual_floor, min(first, last))
+  guess = min(usual_floor, min(log.first_kelvin(stage), log.last_kelvin(stage)))
   match evidence {
     :leveled_off(level) => Prior { center: level.ln(), spread: reading_spread }
     :nearly_cold => Prior { center: guess.ln(), spread: 0.2 }
@@ -123,13 +146,15 @@ fn floor_prior(log: Log, stage: Size, evidence: Evidence) -> Prior {
 // Estimates how many seconds a stage trails the one above it, from the first half of its fall.
 // This only has to be near enough for the search to start from, even if the stage hardly moves.
 fn rough_lag(log: Log, stage: Size) -> F64 {
-  start = log.rows[0].kelvin[stage]
+  own = min(stage, 1)  // The rows hold this stage, after the one above it if there is one.
+  rows = gaps.bridged(log, stage - own, stage)
   var area = 0.0, fall = 0.0
-  for i in 1..log.rows.size {
-    row = log.rows[i]
-    above = if stage == 0 { usual_floor } else { row.kelvin[stage - 1] }
-    area += (row.kelvin[stage] - above) * F64(row.time - log.rows[i - 1].time)
-    fall = start - row.kelvin[stage]
+  for i in 1..rows.size {
+    row = rows[i]
+    start = rows[0].kelvin[own]
+    above = if stage == 0 { usual_floor } else { row.kelvin[0] }
+    area += (row.kelvin[own] - above) * F64(row.elapsed - rows[i - 1].elapsed)
+    fall = start - row.kelvin[own]
     if fall > start / 2.0 { break }
   }
 
@@ -160,7 +185,7 @@ const clear_gain = 0.1
 fn search(log: Log, times: [Size], priors: [Prior], evidence: [Evidence]) -> Solution? {
   centers = priors.map(prior => prior.center)
   first = try descend(log, times, priors, centers, max_iterations)
-  starts = balanced_starts(log, times, centers, evidence)
+  starts = balanced_starts(log, centers, evidence)
 
   // A poor start can creep for hundreds of steps. So these share a budget that's in proportion to
   // the first search, and only one that's ahead after that goes on.
@@ -170,7 +195,7 @@ fn search(log: Log, times: [Size], priors: [Prior], evidence: [Evidence]) -> Sol
     if descend(log, times, priors, start, limit) is some(other) { found.push(other) }
   }
 
-  if evidence[0] is :still_warm and log.rows[log.rows.size - 1].kelvin[0] > early_kelvin {
+  if evidence[0] is :still_warm and log.last_kelvin(0) > early_kelvin {
     found += fits_with_trial_knees(log, times, priors)
   }
 
@@ -229,20 +254,15 @@ fn fit_without_stalls(
   search(log, times, priors(log, plate_capacity, unstalled), unstalled)
 }
 
-fn balanced_starts(
-  log: Log,
-  times: [Size],
-  centers: [F64],
-  evidence: [Evidence],
-) -> List<List<F64>> {
+fn balanced_starts(log: Log, centers: [F64], evidence: [Evidence]) -> List<List<F64>> {
   var usual = stages_of(centers.map(center => center.exp()))
 
   // The balance needs good floors, and a run may end too soon after its last fall to level off.
   if not evidence.has(:still_warm) {
-    for i, edit stage in usual { stage.floor = log.rows[log.rows.size - 1].kelvin[i] }
+    for i, edit stage in usual { stage.floor = log.last_kelvin(i) }
   }
 
-  balance.estimates(log, times, usual).map(stages => values_of(stages).map(value => value.ln()))
+  balance.estimates(log, usual).map(stages => values_of(stages).map(value => value.ln()))
 }
 
 // Goes downhill from `start`, for up to `limit` iterations on each scale.
@@ -256,7 +276,8 @@ fn descend(log: Log, times: [Size], priors: [Prior], start: [F64], limit: Size) 
 fn measure(log: Log, times: [Size], logs: [F64], scale: Scale) -> Sums? {
   var sums = Sums.new(logs.size)
   chain.sample(stages_of(variables(logs)), times, (index, temperatures) => {
-    for i, logged in log.rows[index].kelvin {
+    for i, reading in log.rows[index].kelvin {
+      logged = reading else continue
       residual = scaled(temperatures.kelvin[i], scale) - scaled(logged, scale)
       sums.add(residual.v, residual.d[..logs.size])
     }
@@ -280,10 +301,10 @@ fn variables(logs: [F64]) -> List<Number> {
 fn residuals_of(stages: [Stage<F64>], log: Log, times: [Size]) -> List<F64> {
   var squares = List.filled(stages.size, 0.0)
   chain.sample(stages, times, (index, temperatures) => {
-    for i, logged in log.rows[index].kelvin {
-      squares[i] += (temperatures.kelvin[i] - logged).powi(2)
+    for i, reading in log.rows[index].kelvin {
+      if reading is some(logged) { squares[i] += (temperatures.kelvin[i] - logged).powi(2) }
     }
   })
 
-  squares.map(sum => (sum / F64(times.size)).sqrt())
+  List.filled_by(stages.size, i => (squares[i] / F64(log.readings(i).size)).sqrt())
 }

@@ -247,8 +247,8 @@ test "the residuals are how far the fitted values leave each stage from its log"
   fit = to_log(run, 4000.0)
   steps = plain_chain.cool(fit.stages, 5 * hour)
   for i, residual in fit.residuals {
-    squares = run.rows.sum(row => {
-      (steps[row.time / plain_chain.step_seconds][i] - row.kelvin[i]).powi(2)
+    squares = run.readings(i).sum(reading => {
+      (steps[reading.time / plain_chain.step_seconds][i] - reading.kelvin).powi(2)
     })
 
     expect residual.is_near((squares / F64(run.rows.size)).sqrt(), 1e-6)
@@ -368,7 +368,7 @@ test "a healthy fridge that's logged faster at the end still gets a time" (seed:
   seconds = Size(fridges.seconds_to_floors(stages) * rng.between(50, 80) / 100)
   run = log_with_burst(stages, seconds, seconds - rng.between(60, 300), seconds)
   fit = to_log(run, 4000.0)
-  expect fit.is_floor_assumed == run.rows[run.rows.size - 1].kelvin.map(kelvin => kelvin >= 10.0)
+  expect fit.is_floor_assumed == List.filled_by(stages.size, i => run.last_kelvin(i) >= 10.0)
   expect condensing.predict(fit.stages, run) is :at(_)
 }
 
@@ -392,4 +392,14 @@ test "a stage that starts below the usual floor can be fitted" {
   var rng = random.new(240)
   text = log_text(small_fridge()[..2], 5 * 300, (_, _) => 10.0.pow(5.0 * rng.float() - 2.0))
   expect to_log(log.parse(text), 4000.0).stages.size == 2
+}
+
+test "a stage's residual is over its real readings alone" {
+  var rng = random.new(1)
+  text = log_text(small_fridge(), 8 * hour, (stage, kelvin) => {
+    if stage != 1 or kelvin > 290.0 { return kelvin }
+    if rng.below(4) > 0 { 0.0 } else if rng.below(2) == 0 { kelvin + 0.1 } else { kelvin - 0.1 }
+  }, 60)
+
+  expect to_log(log.parse(text), 4000.0).residuals[1].is_near(0.1, 0.01)
 }

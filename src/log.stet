@@ -1,14 +1,15 @@
 // A cooldown log: CSV with a header, then rows of a timestamp and each stage's temperature.
 import csv
+import printf
 import ./timestamp { Seconds }
 
 // The simulation keeps the stages' temperatures in a vector of this size.
 pub const max_stages = 8
 
-// The temperature of every stage at one time, from the plate down.
-pub data Row { time: Seconds, kelvin: List<F64> }
+// The temperature of every stage at one time, from the plate down. A missing reading is none.
+pub data Row { time: Seconds, kelvin: List<F64?> }
 
-// One stage's temperature at one time.
+// A real reading of one stage.
 pub data Reading { time: Seconds, kelvin: F64 }
 
 pub type Log { pub readonly names: List<Text>, pub readonly rows: List<Row> }
@@ -109,7 +110,9 @@ spec fn is_well_formed(text: Str, layout: Layout, index: Int) -> Bool {
     and reader.row.size == header.row.size
     and time_of(text, index) is not none
     and every i in 1..reader.row.size {
-      if is_stage(header.row[i], layout) { parse_kelvin(reader.row[i]) is not none }
+      if is_stage(header.row[i], layout) {
+        is_missing(reader.row[i]) or parse_kelvin(reader.row[i]) is not none
+      }
     }
 }
 
@@ -184,15 +187,32 @@ pub fn parse(text: Str, layout: Layout = Layout {}) -> Log {
 pub fn Log.fitted_part(self, from: Seconds) -> Log {
   spec skipped = @rows.size - result.rows.size
   claim result.names == @names and skipped >= 0 and identical(result.rows, @rows[skipped..])
-  claim every row in @rows[..skipped] { row.time < from }
-  claim if result.rows.first() is some(row) { row.time >= from }
+  claim every row in @rows[..skipped] { row.time < from or row.kelvin[0] is none }
+  claim if result.rows.first() is some(row) { row.time >= from and row.kelvin[0] is not none }
 
-  first = @rows.find_where(row => row.time >= from) else @rows.size
+  first = @rows.find_where(row => row.time >= from and row.kelvin[0] is not none) else @rows.size
   Log { names: @names, rows: copy @rows[first..] }
 }
 
 pub fn Log.readings(self, stage: Size) -> List<Reading> {
-  @rows.map(row => Reading { time: row.time, kelvin: row.kelvin[stage] })
+  @rows.filter_map(row => row.kelvin[stage].map(kelvin => Reading { time: row.time, kelvin }))
+}
+
+pub fn Log.first_kelvin(self, stage: Size) -> F64 {
+  @rows.first_where(row => row.kelvin[stage] is not none)?.kelvin[stage]
+    else panic("the stage has no real reading")
+}
+
+pub fn Log.last_kelvin(self, stage: Size) -> F64 {
+  @rows.last_where(row => row.kelvin[stage] is not none)?.kelvin[stage]
+    else panic("the stage has no real reading")
+}
+
+// Returns a stage's name for printing. The header's may be blank or hold a terminal's control
+// codes.
+pub fn Log.name(self, stage: Size) -> Text {
+  given = @names[stage]
+  if given.is_empty() { "stage {stage + 1}" } else { printf.replace_control_chars(given) }
 }
 
 fn next_row(edit reader: csv.Reader) -> Bool {
@@ -233,11 +253,22 @@ fn stage_cells(cells: [Text], columns: Columns, line: Size) -> List<Text> {
 fn parse_row(cells: [Text], columns: Columns, line: Size) -> Row {
   time = timestamp.parse(cells[0].trim())
     else fail BadLine { line, problem: :bad_timestamp(cells[0]) }
-  kelvin = stage_cells(cells, columns, line).map(cell => {
-    parse_kelvin(cell) else fail BadLine { line, problem: :bad_temperature(cell) }
-  })
-
+  kelvin = stage_cells(cells, columns, line).map(cell => parse_reading(cell, line))
   Row { time, kelvin }
+}
+
+fn parse_reading(cell: Str, line: Size) -> F64? {
+  if is_missing(cell) { return none }
+  parse_kelvin(cell) else fail BadLine { line, problem: :bad_temperature(cell) }
+}
+
+fn is_missing(cell: Str) -> Bool { cell.trim().is_empty() or is_zero(cell.trim()) }
+
+const nonzero_digits = ascii_set("123456789")
+
+// A number such as 1e-999 only rounds to 0.
+fn is_zero(number: Str) -> Bool {
+  number.to_float() == 0.0 and number.lower_ascii().cut('e').0.find_in(nonzero_digits) is none
 }
 
 fn parse_kelvin(cell: Str) -> F64? {

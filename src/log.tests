@@ -70,7 +70,7 @@ test "a bad row is refused" {
 }
 
 test "a temperature is a finite number above 0" {
-  cell = each("", "0", "-3", "nan", "inf", "1e999", "1e-999", "4K")
+  cell = each("0K", "0e", ".", "-3", "nan", "inf", "1e999", "1e-999", "4K")
   expect parse("t,a\n0:00:00,{cell}\n") fails BadLine { line: 2, problem: :bad_temperature(_) }
 }
 
@@ -113,5 +113,16 @@ test "with named stages, a bad row is still refused" {
 test "the fit begins at the first row at or after a time" {
   log = parse("t,a\n0:01:00,9\n0:02:00,8\n0:02:00,7\n0:03:00,6\n")
   (from, skipped) = each((0, 0), (60, 0), (61, 1), (120, 1), (180, 3), (181, 4))
+  expect log.fitted_part(Seconds(from)).rows == log.rows[skipped..]
+}
+
+test "a blank or a number equal to 0 is a missing reading" {
+  cell = each("", " ", "\"\"", "0", " 0.000 ", "-0", ".0", "+0.000E+00", "0e12")
+  expect parse("t,a,b\n0:00:00,{cell},9\n").rows == [Row { time: 0, kelvin: [none, 9.0] }]
+}
+
+test "the fit begins at a real plate reading" {
+  log = parse("t,a,b\n0:01:00,0,9\n0:02:00,8,\n0:03:00,,7\n0:03:00,6,6\n0:04:00,,5\n")
+  (from, skipped) = each((0, 1), (120, 1), (121, 3), (180, 3), (181, 5))
   expect log.fitted_part(Seconds(from)).rows == log.rows[skipped..]
 }

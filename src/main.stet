@@ -1,6 +1,7 @@
 // cooldown [--plate-capacity J_PER_K] [--stages NAMES] [--from TIME] [LOG]
 import cli
 import io
+import system
 import ./chain
 import ./condensing
 import ./fit
@@ -69,6 +70,8 @@ fn main() -> u8 {
     return match e {
       log.BadLine(bad_line) => io.report(1, "cooldown: {bad_line}")
       fit.Problem(problem) => io.report(1, "cooldown: {problem.message}")
+      fit.TooFewReadings(stage) =>
+        io.report(1, "cooldown: too few readings for {system.unquoted_line(stage.name)}")
       chain.Diverged(_) => io.report(1, "cooldown: the fitted values are too extreme to forecast")
       io.Error(error) => io.report(2, "cooldown: {error}")
     }

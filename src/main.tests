@@ -287,3 +287,28 @@ test "--from takes a timestamp" with scenarios {
     }
   })
 }
+
+test "a backwards row is refused even before the fit begins" with scenarios {
+  with_tool(() => {
+    expect run_command("--from 2:00:00", input: run_file("backwards-before-from.csv"))
+      == refusal(1, "line 4: the time goes backwards, from 0:30:00 to 0:29:59")
+  })
+}
+
+test "a stage needs real readings at six different times" with scenarios {
+  // This plate hasn't cooled, and the second stage has six readings at five times.
+  flat = "0:0:0,9,9,\n0:1:0,9,9,\n0:1:0,9,9,\n0:2:0,9,9,\n0:3:0,9,9,\n0:4:0,9,9,\n"
+  with_tool(() => {
+    expect run_command("", input: run_file("too-few-readings.csv"))
+      == refusal(1, "too few readings for mixing")
+    expect run_command("", input: "t,a,cold plate,\n{flat}0:5:0,9,,")
+      == refusal(1, "too few readings for cold plate")
+    expect run_command("", input: "t,a,b,\n{flat}0:5:0,9,9,")
+      == refusal(1, "too few readings for stage 3")
+    expect run_command("", input: "t,a,b,c\n{flat}0:5:0,,,") == refusal(1, "too few readings for a")
+    expect run_command("", input: "t,a,b,c\n{flat}")
+      == refusal(1, "a fit needs rows at six or more different times")
+    expect run_command("--stages c,a", input: "t,a,b,c\n{flat}0:5:0,9,9,")
+      == refusal(1, "a fit needs rows at six or more different times")
+  })
+}

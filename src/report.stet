@@ -1,5 +1,4 @@
 // Words the results for the technician.
-import printf
 import unicode
 import ./chain { Stage }
 import ./condensing { Prediction }
@@ -29,12 +28,12 @@ pub fn text(log: Log, fit: Fit, prediction: Prediction) -> Text {
   report += "\nCapacities are at 300 K. Each conductance leads to the stage above, or to the pulse tube.\n"
   report += "Both are scaled to the plate's capacity, which is given and not fitted.\n\n"
   if slowest_link(fit.stages) is some(stage) {
-    report += "Slowest link between stages: {name(log, stage - 1)} to {name(log, stage)}.\n"
+    report += "Slowest link between stages: {log.name(stage - 1)} to {log.name(stage)}.\n"
   }
 
   // One bad reading can hold the prediction back, so say where to look for it.
   if condensing.last_warm_reading(log) is some((time, stage)) {
-    report += "Last reading that's too warm: {name(log, stage)}, at {timestamp.format(time)}.\n"
+    report += "Last reading that's too warm: {log.name(stage)}, at {timestamp.format(time)}.\n"
   }
 
   report += cautions(log, fit)
@@ -110,7 +109,7 @@ fn stage_row(log: Log, fit: Fit, index: Size) -> List<Text> {
   stage = fit.stages[index]
   spread = fit.spreads[index]
   [
-    name(log, index),
+    log.name(index),
     marked(stage.capacity, index > 0 and is_rough(spread.capacity)),
     marked(stage.knee, is_rough(spread.knee)),
     marked(stage.conductance, is_rough(spread.conductance)),
@@ -137,11 +136,11 @@ const floor_caution = "Caution: floors in brackets are assumed. If one is wrong,
 const stopped_caution = "Caution: the fit was still improving when it stopped.\n"
 
 fn poor_fit_caution(log: Log, stage: Size) -> Text {
-  "Caution: the fit follows {name(log, stage)} poorly, by over {poor_residual} K rms.\n"
+  "Caution: the fit follows {log.name(stage)} poorly, by over {poor_residual} K rms.\n"
 }
 
 fn drain_caution(log: Log, stage: Size, lowest: Size) -> Text {
-  "Caution: {name(log, stage)} may only be held up by {name(log, lowest)}, which hasn't leveled off. Log for longer before you call this a stall.\n"
+  "Caution: {log.name(stage)} may only be held up by {log.name(lowest)}, which hasn't leveled off. Log for longer before you call this a stall.\n"
 }
 
 fn cautions(log: Log, fit: Fit) -> Text {
@@ -192,16 +191,10 @@ fn verdict(log: Log, prediction: Prediction) -> Text {
   match prediction {
     :at(time) if time > log_end => "Condensing may start at {timestamp.format(time)}, which is {timestamp.format(time - log_end)} after the log ends.\n"
     :at(time) => "Condensing may start at {timestamp.format(time)}.\n"
-    :stays_warm(stage) => "No condensing time: in the fit, {name(log, stage)} doesn't settle below {condensing.limit_of(stage)} K within a year.\n"
+    :stays_warm(stage) => "No condensing time: in the fit, {log.name(stage)} doesn't settle below {condensing.limit_of(stage)} K within a year.\n"
     :contradicted =>
       "No condensing time: the fit is cold enough by the log's last row, but that row isn't.\n"
   }
-}
-
-// A name comes from the log, so it may be blank or hold a terminal's control codes.
-fn name(log: Log, stage: Size) -> Text {
-  given = log.names[stage]
-  if given.is_empty() { "stage {stage + 1}" } else { printf.replace_control_chars(given) }
 }
 
 // Shows four significant digits, so that a small positive value never prints as 0.

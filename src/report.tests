@@ -35,7 +35,7 @@ test "each verdict" {
 }
 
 test "a name can't control the terminal" {
-  expect name(log.parse("t,\"a\u{1b}[2J\nb\""), 0).bytes.all(byte => byte >= ' ')
+  expect log.parse("t,\"a\u{1b}[2J\nb\"").name(0).bytes.all(byte => byte >= ' ')
 }
 
 fn report_on(csv: Str) -> Text {
