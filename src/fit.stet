@@ -14,6 +14,7 @@ pub type Fit {
   pub readonly spreads: List<Stage<F64>>,  // how far off each value may be, as a share of it
   pub readonly residuals: List<F64>,       // each stage's root mean square error, in K
   pub readonly is_floor_assumed: List<Bool>,
+  pub readonly is_start_assumed: List<Bool>,
   pub readonly has_converged: Bool,
 }
   claim every stage in @stages { stage.capacity > 0.0 and stage.conductance > 0.0 }
@@ -39,6 +40,13 @@ pub fn to_log(log: Log, plate_capacity: F64) -> Fit {
     result.is_floor_assumed.size == log.names.size
       and every i, is_assumed in result.is_floor_assumed {
         is_assumed == (floors.evidence_of(log.readings(i)) is :still_warm)
+      }
+  }
+
+  claim if succeeds {
+    result.is_start_assumed.size == log.names.size
+      and every i, is_assumed in result.is_start_assumed {
+        is_assumed == (log.rows[0].kelvin[i] is none)
       }
   }
 
@@ -85,6 +93,7 @@ pub fn to_log(log: Log, plate_capacity: F64) -> Fit {
     spreads: stages_of(solution.spreads),
     residuals,
     is_floor_assumed: evidence.map(shown => shown is :still_warm),
+    is_start_assumed: log.rows[0].kelvin.map(reading => reading is none),
     has_converged: solution.has_converged,
   }
 }
@@ -112,19 +121,19 @@ fn values_of(stages: [Stage<F64>]) -> List<F64> {
 
 const copper_knee = 65.0
 const usual_floor = 3.0
+const assumed_spread = 0.001
 
 // Returns the priors on the logarithms, in the order that `stages_of` reads them.
 fn priors(log: Log, plate_capacity: F64, evidence: [Evidence]) -> List<Prior> {
   var priors = List<Prior>()
   for i in 0..log.names.size {
-    start = log.rows[0].kelvin[i] else max(log.first_kelvin(i), log.first_kelvin(0))
     capacity_behind_link = plate_capacity * F64(log.names.size - i)
     priors.extend([
       Prior { center: plate_capacity.ln(), spread: 2.0 },
       Prior { center: copper_knee.ln(), spread: 1.0 },
       Prior { center: (capacity_behind_link / rough_lag(log, i)).ln(), spread: 3.0 },
       floor_prior(log, i, evidence[i]),
-      Prior { center: start.ln(), spread: reading_spread },
+      start_prior(log, i),
     ])
   }
 
@@ -139,8 +148,16 @@ fn floor_prior(log: Log, stage: Size, evidence: Evidence) -> Prior {
   match evidence {
     :leveled_off(level) => Prior { center: level.ln(), spread: reading_spread }
     :nearly_cold => Prior { center: guess.ln(), spread: 0.2 }
-    :still_warm => Prior { center: guess.ln(), spread: 0.001 }
+    :still_warm => Prior { center: guess.ln(), spread: assumed_spread }
   }
+}
+
+fn start_prior(log: Log, stage: Size) -> Prior {
+  if log.rows[0].kelvin[stage] is some(start) {
+    return Prior { center: start.ln(), spread: reading_spread }
+  }
+
+  Prior { center: max(log.first_kelvin(stage), log.first_kelvin(0)).ln(), spread: assumed_spread }
 }
 
 // Estimates how many seconds a stage trails the one above it, from the first half of its fall.

@@ -403,3 +403,21 @@ test "a stage's residual is over its real readings alone" {
 
   expect to_log(log.parse(text), 4000.0).residuals[1].is_near(0.1, 0.01)
 }
+
+test "an assumed start is held at the stage's first real reading or the plate's, if that's higher" {
+  var rng = random.new(1)
+  var stages = leaky_fridge(200.0, 3.0)
+  stages[1].start = each(180.0, 295.0)
+  run = log.parse(log_text(stages, 4 * hour, (stage, kelvin) => {
+    if stage == 1 and kelvin == stages[1].start {
+      0.0
+    } else {
+      kelvin * (1.0 + 0.01 * rng.normal())
+    }
+  }))
+
+  assumed = if stages[1].start < 200.0 { run.rows[0].kelvin[0] } else { run.rows[1].kelvin[1] }
+  fit = to_log(run, 4000.0)
+  expect fit.is_start_assumed == [false, true]
+  expect assumed is some(start) and fit.stages[1].start.is_near(start, start * 0.005)
+}

@@ -66,10 +66,10 @@ spec fn is_lowest_assumed(fit: Fit, stage: Size) -> Bool {
     and every below in stage + 1..assumed.size { not assumed[below] }
 }
 
-// A floor is in brackets if it was assumed, and is otherwise a bare number.
-spec fn shows_floor(cell: Str, fit: Fit, index: Size) -> Bool {
-  digits = four_digits(fit.stages[index].floor)
-  cell == if fit.is_floor_assumed[index] { "({digits})" } else { digits }
+// A start or a floor is in brackets if it was assumed, and is otherwise a bare number.
+spec fn shows_kelvin(cell: Str, kelvin: F64, is_assumed: Bool) -> Bool {
+  digits = four_digits(kelvin)
+  cell == if is_assumed { "({digits})" } else { digits }
 }
 
 // A value is marked unless it's known to 25%.
@@ -85,7 +85,8 @@ spec fn shows_stage(cells: [Text], fit: Fit, index: Size) -> Bool {
     and shows_value(cells[1], stage.capacity, if index == 0 { 0.0 } else { spread.capacity })
     and shows_value(cells[2], stage.knee, spread.knee)
     and shows_value(cells[3], stage.conductance, spread.conductance)
-    and shows_floor(cells[6], fit, index)
+    and shows_kelvin(cells[5], stage.start, fit.is_start_assumed[index])
+    and shows_kelvin(cells[6], stage.floor, fit.is_floor_assumed[index])
     and cells[7] == fit.residuals[index].to_fixed(3)
 }
 
@@ -93,6 +94,7 @@ fn stage_table(log: Log, fit: Fit) -> Text {
   claim any unicode.format_table(cells, _) returned table {
     result == table
       and cells.size == 2 + fit.stages.size
+      and cells[0][5] == "start"
       and cells[0][6] == "floor"
       and every i in 0..fit.stages.size { shows_stage(cells[2 + i], fit, i) }
   }
@@ -114,7 +116,7 @@ fn stage_row(log: Log, fit: Fit, index: Size) -> List<Text> {
     marked(stage.knee, is_rough(spread.knee)),
     marked(stage.conductance, is_rough(spread.conductance)),
     four_digits(lag_seconds(fit.stages, index) / 3600.0),
-    four_digits(stage.start),
+    bracketed(stage.start, fit.is_start_assumed[index]),
     bracketed(stage.floor, fit.is_floor_assumed[index]),
     fit.residuals[index].to_fixed(3),
   ]
@@ -133,6 +135,7 @@ fn bracketed(value: F64, is_assumed: Bool) -> Text {
 const poor_residual = 2.0  // K
 
 const floor_caution = "Caution: floors in brackets are assumed. If one is wrong, so are the other values and any forecast.\n"
+const start_caution = "Caution: starts in brackets are assumed. If one is wrong, so are the other values and any forecast.\n"
 const stopped_caution = "Caution: the fit was still improving when it stopped.\n"
 
 fn poor_fit_caution(log: Log, stage: Size) -> Text {
@@ -145,6 +148,14 @@ fn drain_caution(log: Log, stage: Size, lowest: Size) -> Text {
 
 fn cautions(log: Log, fit: Fit) -> Text {
   claim if fit.is_floor_assumed.has(true) { result.starts_with(floor_caution) }
+  claim if fit.is_start_assumed.has(true) {
+    if fit.is_floor_assumed.has(true) {
+      result.starts_with(floor_caution + start_caution)
+    } else {
+      result.starts_with(start_caution)
+    }
+  }
+
   claim if not fit.has_converged { result.ends_with(stopped_caution) }
   claim every i, residual in fit.residuals {
     if residual > 2.0 { result.contains(poor_fit_caution(log, i)) }
@@ -152,6 +163,7 @@ fn cautions(log: Log, fit: Fit) -> Text {
 
   var lines = ""
   if fit.is_floor_assumed.has(true) { lines += floor_caution }
+  if fit.is_start_assumed.has(true) { lines += start_caution }
 
   has_rough_value = fit.spreads[1..].any(spread => is_rough(spread.capacity))
     or fit.spreads.any(spread => is_rough(spread.knee) or is_rough(spread.conductance))

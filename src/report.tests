@@ -130,3 +130,22 @@ test "a floor that loses its brackets below 10 K is really fitted" {
   printed = report_on(log_text(stages, 8700, (_, kelvin) => kelvin))
   expect printed.lines()[4].words().list()[6] == "5.000"
 }
+
+const assumed_starts_line = "Caution: starts in brackets are assumed. If one is wrong, so are the other values and any forecast."
+
+test "a start that the first row lacks is in brackets, with its caution after the floors'" {
+  var rng = random.new(1)
+  (late, below) = each((1, 295.0), (2, 293.9))
+  printed = report_on(log_text(small_fridge(), 2400, (stage, kelvin) => {
+    if stage == late and kelvin > below { 0.0 } else { kelvin + rng.normal() }
+  }))
+
+  for i, line in printed.lines()[4..7] {
+    cell = line.words().list()[5]
+    expect (cell.starts_with("(") and cell.ends_with(")")) == (i == late)
+  }
+
+  expect printed.contains(
+    "\n{assumed_floors_line}\n{assumed_starts_line}\nCaution: values marked ~"
+  )
+}
