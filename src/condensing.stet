@@ -76,10 +76,20 @@ pub fn predict(stages: [Stage<F64>], log: Log) -> Prediction {
   decide(fitted, logged)
 }
 
-// Returns the time of the log's last row that has a stage too warm, and that stage.
-pub fn last_warm_reading(log: Log) -> (Size, Size)? {
-  for _, sample in reverse samples_of(log) {
-    if warm_stage(sample) is some(stage) { return (sample.time, stage) }
+pub data WarmReading { time: Size, stage: Size, is_missing: Bool }
+
+// Returns the topmost real reading that's too warm in the log's last too-warm row, or else the
+// topmost missing one that counts as too warm.
+pub fn last_warm_reading(log: Log) -> WarmReading? {
+  for i, sample in reverse samples_of(log) {
+    topmost = warm_stage(sample) else continue
+    for stage, reading in log.rows[i].kelvin {
+      if reading is some(kelvin) and kelvin >= limit_of(stage) {
+        return WarmReading { time: sample.time, stage, is_missing: false }
+      }
+    }
+
+    return WarmReading { time: sample.time, stage: topmost, is_missing: true }
   }
 
   none

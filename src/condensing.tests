@@ -126,3 +126,36 @@ test "a missing reading is too warm unless the latest real one was cold enough" 
   expect predict_from("0:0:0,4,10\n0:1:0,3,9\n0:2:0,,\n0:3:0,,") == :at(20)
   expect predict_from("0:0:0,3,10\n0:1:0,3,\n0:2:0,3,") == :contradicted
 }
+
+// The ticket's words, read for one cell at a time.
+fn counts_as_warm(run: Log, index: Size, stage: Size) -> Bool {
+  real = run.rows[..index + 1].filter_map(row => row.kelvin[stage])
+  (real.last() else return true) >= if stage == 0 { 4.0 } else { 10.0 }
+}
+
+test "whichever readings are missing, the last too-warm row is named and waited for" (seed: u16) {
+  var rng = random.new(seed)
+  rows = List.filled_by(rng.between(1, 8), minute => {
+    cells = List.filled_by(3, _ => ["", "", "0", "3", "3", "3", "4", "10"][rng.below(8)])
+    "0:{minute}:0,{cells.join(",")}\n"
+  })
+
+  run = log.parse("t,a,b,c\n" + rows.join(""))
+  var expected: WarmReading? = none
+  for i, row in run.rows {
+    warm = List.filled_by(3, stage => stage).filter(stage => counts_as_warm(run, i, stage))
+    real = warm.filter(stage => row.kelvin[stage] is not none)
+    if (real + warm).first() is some(stage) {
+      expected = WarmReading { time: row.time, stage, is_missing: real.is_empty() }
+    }
+  }
+
+  expect last_warm_reading(run) == expected
+
+  prediction = decide(plate(List.filled(9, 3.0)), samples_of(run))
+  expect prediction == match expected {
+    none => :at(0)
+    some(warm) if warm.time == (rows.size - 1) * 60 => :contradicted
+    some(warm) => :at(warm.time + 60)
+  }
+}

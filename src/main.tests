@@ -312,3 +312,13 @@ test "a stage needs real readings at six different times" with scenarios {
       == refusal(1, "a fit needs rows at six or more different times")
   })
 }
+
+test "a mixing chamber that reads 0 until 100 K gets its values" with scenarios {
+  expect_report("mixing-below-100")
+}
+
+test "a logger may read one stage in each row" with scenarios { expect_report("scanned") }
+
+test "a thermometer that's lost while it's warm leaves no condensing time" with scenarios {
+  expect_report("mixing-lost")
+}

@@ -1,7 +1,7 @@
 // Words the results for the technician.
 import unicode
 import ./chain { Stage }
-import ./condensing { Prediction }
+import ./condensing { Prediction, WarmReading }
 import ./fit { Fit }
 import ./log { Log }
 import ./timestamp
@@ -23,7 +23,7 @@ pub fn text(log: Log, fit: Fit, prediction: Prediction) -> Text {
 
   first = timestamp.format(log.rows[0].time)
   last = timestamp.format(log.rows[log.rows.size - 1].time)
-  var report = "Fitted {log.rows.size} rows, from {first} to {last}.\n\n"
+  var report = "Fitted {log.rows.size} rows, from {first} to {last}.\n{missing_line(log)}\n"
   report += stage_table(log, fit)
   report += "\nCapacities are at 300 K. Each conductance leads to the stage above, or to the pulse tube.\n"
   report += "Both are scaled to the plate's capacity, which is given and not fitted.\n\n"
@@ -32,9 +32,7 @@ pub fn text(log: Log, fit: Fit, prediction: Prediction) -> Text {
   }
 
   // One bad reading can hold the prediction back, so say where to look for it.
-  if condensing.last_warm_reading(log) is some((time, stage)) {
-    report += "Last reading that's too warm: {log.name(stage)}, at {timestamp.format(time)}.\n"
-  }
+  if condensing.last_warm_reading(log) is some(warm) { report += warm_line(log, warm) }
 
   report += cautions(log, fit)
   if prediction is :stays_warm(stage) and draining_stage(fit, stage) is some(lowest) {
@@ -42,6 +40,25 @@ pub fn text(log: Log, fit: Fit, prediction: Prediction) -> Text {
   }
 
   report + verdict(log, prediction)
+}
+
+fn missing_line(log: Log) -> Text {
+  var counts = List<Text>()
+  for stage in 0..log.names.size {
+    count = log.rows.count(row => row.kelvin[stage] is none)
+    if count > 0 { counts.push("{count} for {log.name(stage)}") }
+  }
+
+  if counts.is_empty() { "" } else { "Missing readings: {counts.join(", ")}.\n" }
+}
+
+fn warm_line(log: Log, warm: WarmReading) -> Text {
+  time = timestamp.format(warm.time)
+  if warm.is_missing {
+    "Last reading that may be too warm: {log.name(warm.stage)}, missing at {time}.\n"
+  } else {
+    "Last reading that's too warm: {log.name(warm.stage)}, at {time}.\n"
+  }
 }
 
 // Returns the lowest stage that may be holding `stage` up, so that it only looks stalled.

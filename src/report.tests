@@ -140,7 +140,7 @@ test "a start that the first row lacks is in brackets, with its caution after th
     if stage == late and kelvin > below { 0.0 } else { kelvin + rng.normal() }
   }))
 
-  for i, line in printed.lines()[4..7] {
+  for i, line in printed.lines()[5..8] {
     cell = line.words().list()[5]
     expect (cell.starts_with("(") and cell.ends_with(")")) == (i == late)
   }
