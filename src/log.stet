@@ -22,6 +22,7 @@ type StageNames = List<Text> where 1 <= it.size <= max_stages
 // How a logger writes its file.
 pub data Layout {
   stages: StageNames? = none,  // from the plate down, or else every column after the time
+  markers: List<Text> = [],    // what it writes for a missing reading, besides a blank or 0
 }
 
 // Where a row has its stages' cells.
@@ -111,7 +112,7 @@ spec fn is_well_formed(text: Str, layout: Layout, index: Int) -> Bool {
     and time_of(text, index) is not none
     and every i in 1..reader.row.size {
       if is_stage(header.row[i], layout) {
-        is_missing(reader.row[i]) or parse_kelvin(reader.row[i]) is not none
+        is_missing(reader.row[i], layout.markers) or parse_kelvin(reader.row[i]) is not none
       }
     }
 }
@@ -170,7 +171,7 @@ pub fn parse(text: Str, layout: Layout = Layout {}) -> Log {
 
     spec next = log.rows.size + 1
     prove starts_on(text, next, reader.line)
-    row = parse_row(reader.row, columns, reader.line)
+    row = parse_row(reader.row, columns, layout.markers, reader.line)
     prove time_of(text, next) is some(time) and time == row.time
     prove goes_back(text, next) == (log.rows.last() is some(previous) and row.time < previous.time)
     prove every index: Size {
@@ -250,19 +251,22 @@ fn stage_cells(cells: [Text], columns: Columns, line: Size) -> List<Text> {
   places.map(place => cells[place])
 }
 
-fn parse_row(cells: [Text], columns: Columns, line: Size) -> Row {
+fn parse_row(cells: [Text], columns: Columns, markers: [Text], line: Size) -> Row {
   time = timestamp.parse(cells[0].trim())
     else fail BadLine { line, problem: :bad_timestamp(cells[0]) }
-  kelvin = stage_cells(cells, columns, line).map(cell => parse_reading(cell, line))
+  kelvin = stage_cells(cells, columns, line).map(cell => parse_reading(cell, markers, line))
   Row { time, kelvin }
 }
 
-fn parse_reading(cell: Str, line: Size) -> F64? {
-  if is_missing(cell) { return none }
+fn parse_reading(cell: Str, markers: [Text], line: Size) -> F64? {
+  if is_missing(cell, markers) { return none }
   parse_kelvin(cell) else fail BadLine { line, problem: :bad_temperature(cell) }
 }
 
-fn is_missing(cell: Str) -> Bool { cell.trim().is_empty() or is_zero(cell.trim()) }
+fn is_missing(cell: Str, markers: [Text]) -> Bool {
+  trimmed = cell.trim()
+  trimmed.is_empty() or is_zero(trimmed) or markers.any(marker => marker.trim() == trimmed)
+}
 
 const nonzero_digits = ascii_set("123456789")
 

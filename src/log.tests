@@ -126,3 +126,15 @@ test "the fit begins at a real plate reading" {
   (from, skipped) = each((0, 1), (120, 1), (121, 3), (180, 3), (181, 5))
   expect log.fitted_part(Seconds(from)).rows == log.rows[skipped..]
 }
+
+test "a logger's marker is matched as text, once trimmed" {
+  layout = Layout { markers: ["9999", " OVL ", "3"] }
+  expect parse("t,a,b,c,d,e,f\n0:00:00, 9999 ,9999.0,OVL,3,0,\n", layout).rows[0].kelvin
+    == [none, 9999.0, none, none, none, none]
+  expect parse("t,a\n0:00:00,{each("ovl", "OVL2")}\n", layout) fails BadLine {
+    line: 2,
+    problem: :bad_temperature(_),
+  }
+
+  expect parse("t,a\nOVL,9\n", layout) fails BadLine { line: 2, problem: :bad_timestamp(_) }
+}

@@ -1,4 +1,4 @@
-// cooldown [--plate-capacity J_PER_K] [--stages NAMES] [--from TIME] [LOG]
+// cooldown [--plate-capacity J_PER_K] [--stages NAMES] [--missing TEXT] [--from TIME] [LOG]
 import cli
 import io
 import system
@@ -29,6 +29,7 @@ data Options {
   log: cli.FileOrDash?,  // the log, or else standard input
   plate_capacity: Capacity = 4000.0,  // the plate's heat capacity at 300 K, which sets the scale
   stages: StageList?,  // the stages' columns from the plate down, with commas between
+  missing: List<cli.AnyText>,  // the logger's marker for a missing reading, besides a blank or 0
   from: Time = "0:00:00",  // fit only the rows at or after this timestamp
 }
 
@@ -36,6 +37,7 @@ Options is cli.Cli {
   log as "LOG",
   plate_capacity as "--plate-capacity J_PER_K",
   stages as "--stages NAMES",
+  missing as "--missing TEXT",
   from as "--from TIME"
 }
 
@@ -57,7 +59,11 @@ claim before io.write_stdout(output) {
 fn run(options: Options) -> Text {
   // A logger may name its columns in an old encoding, and that's no reason to refuse its numbers.
   text = io.reader_or_stdin(options.log?.path()).read_all().utf8_lossy()
-  layout = log.Layout { stages: options.stages.map(list => names_in(list)) }
+  layout = log.Layout {
+    stages: options.stages.map(list => names_in(list)),
+    markers: options.missing.map(marker => marker.text()),
+  }
+
   from = timestamp.parse(options.from) else panic("a Time is a timestamp")
   readings = log.parse(text, layout).fitted_part(from)
   fitted = fit.to_log(readings, options.plate_capacity)

@@ -322,3 +322,11 @@ test "a logger may read one stage in each row" with scenarios { expect_report("s
 test "a thermometer that's lost while it's warm leaves no condensing time" with scenarios {
   expect_report("mixing-lost")
 }
+
+test "a marker isn't a temperature, even if it looks like one" with scenarios {
+  expect_report("marker-9999", "--missing 9999")
+}
+
+test "a stall is seen though the plate's last readings are missing" with scenarios {
+  expect_report("marker-ovl", each("--missing OVL", "--missing OVL --missing --- --missing -1"))
+}
