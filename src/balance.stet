@@ -5,7 +5,6 @@
 // time from the bottom up. A search can't do that: two knees far apart may each look best nearby.
 import ./chain { HeatCurve, Stage }
 import ./gaps { FullRow }
-import ./log { Log }
 
 // Noise can make a wrong knee balance best, so runners-up are kept while their costs are this
 // close.
@@ -14,8 +13,7 @@ const max_extra_cost = 30.0
 
 // Returns copies of `usual` with capacities, knees and conductances that balance the log, the best
 // first. There are none if some stage has no positive ones, as when it has hardly cooled.
-pub fn estimates(log: Log, usual: [Stage<F64>]) -> List<List<Stage<F64>>> {
-  full_rows = gaps.bridged(log, 0, usual.size - 1)
+pub fn estimates(full_rows: [FullRow], usual: [Stage<F64>]) -> List<List<Stage<F64>>> {
   if full_rows.is_empty() { return [] }
 
   rows = full_rows[..rows_of_fall(full_rows)]

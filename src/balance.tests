@@ -1,10 +1,11 @@
 import random
 import ./fridges { drawn_fridge, exact_log, hour, log_text, seconds_to_floors, small_fridge }
+import ./log { Log }
 
 // The estimate is told only the floors, the starts and the plate's capacity.
 fn estimates_of(run: Log, stages: [Stage<F64>]) -> List<List<Stage<F64>>> {
   usual = stages.map(stage => Stage { ..stage, capacity: 4000.0, knee: 65.0, conductance: 1.0 })
-  estimates(run, usual)
+  estimates(gaps.bridged(run, 0, stages.size - 1), usual)
 }
 
 test "a log of every step balances at the fridge's own values" (seed: u8) {

@@ -5,7 +5,7 @@ import extra/dual { Dual }
 import ./balance
 import ./chain { Stage }
 import ./floors { Evidence, reading_spread }
-import ./gaps
+import ./gaps { FullRow }
 import ./least_squares { Prior, Solution, Sums, max_iterations, minimize }
 import ./log { Log, max_stages }
 
@@ -202,7 +202,7 @@ const clear_gain = 0.1
 fn search(log: Log, times: [Size], priors: [Prior], evidence: [Evidence]) -> Solution? {
   centers = priors.map(prior => prior.center)
   first = try descend(log, times, priors, centers, max_iterations)
-  starts = balanced_starts(log, centers, evidence)
+  starts = balanced_starts(log, gaps.bridged(log, 0, log.names.size - 1), centers, evidence)
 
   // A poor start can creep for hundreds of steps. So these share a budget that's in proportion to
   // the first search, and only one that's ahead after that goes on.
@@ -216,11 +216,9 @@ fn search(log: Log, times: [Size], priors: [Prior], evidence: [Evidence]) -> Sol
     found += fits_with_trial_knees(log, times, priors)
   }
 
-  var best = copy first
-  for other in found {
-    if other.cost < best.cost - clear_gain { best = other }
-  }
+  search_across_gaps(log, times, priors, evidence, edit found)
 
+  var best = best_of(found)
   if not (best.has_converged or best == first) {
     best = try minimize(best.values, priors, logs => measure(log, times, logs, :whole_range))
   }
@@ -229,8 +227,63 @@ fn search(log: Log, times: [Size], priors: [Prior], evidence: [Evidence]) -> Sol
   best
 }
 
+fn best_of(found: [Solution]) -> Solution {
+  var best = copy found[0]
+  for other in found {
+    if other.cost < best.cost - clear_gain { best = other }
+  }
+
+  best
+}
+
+const max_refills = 4
+
+// Adds more fits if missing readings hide much of a stage's fall. The balance can't tell that
+// stage's knee then, so several are tried. It has also lost those rows for every other stage, so
+// it's run again with the gaps filled from the best fit, for as long as that finds a better one.
+fn search_across_gaps(
+  log: Log,
+  times: [Size],
+  priors: [Prior],
+  evidence: [Evidence],
+  edit found: List<Solution>,
+) {
+  hidden = gaps.stages_with_hidden_falls(log)
+  if hidden.is_empty() { return }
+
+  for _, knee in reverse trial_knees {
+    for stage in hidden {
+      if is_confirmed(found) { break }
+      if fit_from_knee(log, times, priors, stage, knee) is some(fit) { found.push(fit) }
+    }
+  }
+
+  for _ in 0..max_refills {
+    best = best_of(found)
+    stages = stages_of(best.values.map(value => value.exp()))
+    rows = gaps.filled_from(log, times, stages) catch chain.Diverged(_) { return }
+    starts = balanced_starts(log, rows, priors.map(prior => prior.center), evidence)
+    found += starts.filter_map(start => descend(log, times, priors, start, trial_iterations))
+    if best_of(found).cost == best.cost { return }
+  }
+}
+
+// Once two starts have led to the best fit, more are seldom worth their time.
+fn is_confirmed(found: [Solution]) -> Bool {
+  best = best_of(found)
+  found.count(fit => fit.cost < best.cost + clear_gain) >= 2
+}
+
+fn fit_from_knee(log: Log, times: [Size], priors: [Prior], stage: Size, knee: F64) -> Solution? {
+  holding = holding_knee(priors, stage, knee)
+  start = holding.map(prior => prior.center)
+  held =
+    try minimize(start, holding, logs => measure(log, times, logs, :warm_end), trial_iterations)
+  descend(log, times, priors, held.values, trial_iterations)
+}
+
 const early_kelvin = 50.0  // By here, the plate's fall has shown its knee.
-const plate_knee_index = 1
+const knee_index = 1
 const trial_knees = [45.0, 65.0, 100.0, 150.0]
 const trial_iterations = 60
 
@@ -240,8 +293,7 @@ const trial_iterations = 60
 fn fits_with_trial_knees(log: Log, times: [Size], priors: [Prior]) -> List<Solution> {
   var fits = List<Solution>()
   for knee in trial_knees {
-    var holding = copy priors
-    holding[plate_knee_index] = Prior { center: knee.ln(), spread: 0.001 }
+    holding = holding_knee(priors, 0, knee)
     start = holding.map(prior => prior.center)
     held = descend(log, times, holding, start, trial_iterations) else continue
 
@@ -252,6 +304,12 @@ fn fits_with_trial_knees(log: Log, times: [Size], priors: [Prior]) -> List<Solut
   }
 
   fits
+}
+
+fn holding_knee(priors: [Prior], stage: Size, knee: F64) -> List<Prior> {
+  var holding = copy priors
+  holding[stage * values_per_stage + knee_index] = Prior { center: knee.ln(), spread: 0.001 }
+  holding
 }
 
 // A stage that looks stalled may only be held up by a warm one that drains into it, and then the
@@ -271,7 +329,12 @@ fn fit_without_stalls(
   search(log, times, priors(log, plate_capacity, unstalled), unstalled)
 }
 
-fn balanced_starts(log: Log, centers: [F64], evidence: [Evidence]) -> List<List<F64>> {
+fn balanced_starts(
+  log: Log,
+  rows: [FullRow],
+  centers: [F64],
+  evidence: [Evidence],
+) -> List<List<F64>> {
   var usual = stages_of(centers.map(center => center.exp()))
 
   // The balance needs good floors, and a run may end too soon after its last fall to level off.
@@ -279,7 +342,7 @@ fn balanced_starts(log: Log, centers: [F64], evidence: [Evidence]) -> List<List<
     for i, edit stage in usual { stage.floor = log.last_kelvin(i) }
   }
 
-  balance.estimates(log, usual).map(stages => values_of(stages).map(value => value.ln()))
+  balance.estimates(rows, usual).map(stages => values_of(stages).map(value => value.ln()))
 }
 
 // Goes downhill from `start`, for up to `limit` iterations on each scale.

@@ -1,5 +1,6 @@
 // Bridges the gaps in a log, for the estimates that compare one stage with another at the same
 // moment. Those only say where the search starts, and the fit itself goes by real readings alone.
+import ./chain { Stage }
 import ./log { Log, Reading }
 
 // Temperatures at some seconds after the log's first row.
@@ -38,4 +39,36 @@ fn between(before: Reading, after: Reading, time: Size) -> F64 {
   if time == before.time { return before.kelvin }
   share = F64(time - before.time) / F64(after.time - before.time)
   before.kelvin + (after.kelvin - before.kelvin) * share
+}
+
+pub fn stages_with_hidden_falls(log: Log) -> List<Size> {
+  List.filled_by(log.names.size, stage => Size(stage)).filter(stage => has_hidden_fall(log, stage))
+}
+
+// Whether one stretch of missing readings may hide a fall of over a tenth of the plate's start. The
+// plate's first and last readings stand in for those that the stage lacks at the log's ends.
+fn has_hidden_fall(log: Log, stage: Size) -> Bool {
+  start = log.first_kelvin(0)
+  var before = start, is_in_gap = false
+  for reading in log.rows.map(row => row.kelvin[stage]) + [log.last_kelvin(0)] {
+    if reading is some(kelvin) {
+      if is_in_gap and before - kelvin > start / 10.0 { return true }
+      before = kelvin
+    }
+
+    is_in_gap = reading is none
+  }
+
+  false
+}
+
+// Returns every row, with the temperatures of a fitted chain in place of the missing readings.
+pub fn filled_from(log: Log, times: [Size], stages: [Stage<F64>]) -> List<FullRow> {
+  var rows = List<FullRow>()
+  chain.sample(stages, times, (index, fitted) => {
+    kelvin = List.filled_by(stages.size, i => log.rows[index].kelvin[i] else fitted.kelvin[i])
+    rows.push(FullRow { elapsed: times[index], kelvin })
+  })
+
+  rows
 }

@@ -9,3 +9,15 @@ test "a gap may take no time" {
   run = log.parse("t,a\n0:00:00,9\n0:00:00,\n0:00:00,7")
   expect bridged(run, 0, 0).map(row => row.kelvin[0]) == [9.0, 9.0, 7.0]
 }
+
+test "a fall may be hidden at a log's start, in its middle or at its end" {
+  run = log.parse("""
+    t,plate,start,middle,end,short gaps
+    0:00:00,300,,300,300,
+    1:00:00,200,260,,260,280
+    2:00:00,100,110,260,110,110
+    3:00:00,5,9,9,40,30
+    4:00:00,3,3,3,,
+    """)
+  expect stages_with_hidden_falls(run) == [1, 2, 3]
+}

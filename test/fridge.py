@@ -46,6 +46,11 @@ def ready_minute(rows):
     return 1 + max(i for i, row in enumerate(rows) if row[0] >= 4 or max(row) >= 10)
 
 
+def zero_above(rows, stage, limit):
+    """Returns the rows as they're logged if one thermometer reads 0 until it's below `limit`."""
+    return [[0 if i == stage and t >= limit else t for i, t in enumerate(row)] for row in rows]
+
+
 def log_text(rows, names=NAMES, noise=0.002, every=1):
     rng = random.Random(1)
     lines = [",".join(["time"] + names)]

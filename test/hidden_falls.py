@@ -1,0 +1,32 @@
+#!/usr/bin/env python3
+"""Runs the built program on whole runs in which one thermometer reads 0 until it's cold."""
+import random
+import sys
+
+sys.dont_write_bytecode = True
+from fridge import drawn_fridge, log_text, ready_minute, zero_above
+from program import has_values, predicted_minute, report_on
+from stepped import whole_run
+
+
+def far_knees(seed):
+    rng = random.Random(seed)
+    return [(at_room, rng.uniform(30, 140), *rest) for at_room, _, *rest in drawn_fridge(rng)]
+
+
+# A search that starts only from a usual fridge and the logged heat balance gets each of these wrong.
+for stages, stage, limit, noise in [
+    (far_knees(1001), 2, 100, 0),
+    (far_knees(1001), 1, 100, 0),
+    (far_knees(1018), 3, 100, 0),
+    (far_knees(1011), 2, 30, 0.002),
+    (drawn_fridge(random.Random(1)), 2, 30, 0.002),
+]:
+    rows = whole_run(stages)
+    ready = ready_minute(rows)
+    logged = zero_above(rows, stage, limit)
+    report = report_on(log_text(logged, [f"s{i}" for i in range(len(stages))], noise))
+    assert has_values(report, stages, 0.25 if noise else 0.01, may_be_marked=False), (stages, report)
+
+    # The true moment lies within the minute before `ready`.
+    assert ready - 1 <= predicted_minute(report) <= ready + 2, (ready, report)
