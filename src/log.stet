@@ -105,15 +105,17 @@ spec fn has_header(text: Str, layout: Layout) -> Bool {
   record(text, 0) is some(header) and has_stages(header.row, layout) and time_of(text, 0) is none
 }
 
+spec fn is_reading(cell: Str, markers: [Text]) -> Bool {
+  is_missing(cell, markers) or parse_kelvin(cell) is not none
+}
+
 spec fn is_well_formed(text: Str, layout: Layout, index: Int) -> Bool {
   record(text, 0) is some(header)
     and record(text, index) is some(reader)
     and reader.row.size == header.row.size
     and time_of(text, index) is not none
     and every i in 1..reader.row.size {
-      if is_stage(header.row[i], layout) {
-        is_missing(reader.row[i], layout.markers) or parse_kelvin(reader.row[i]) is not none
-      }
+      if is_stage(header.row[i], layout) { is_reading(reader.row[i], layout.markers) }
     }
 }
 
@@ -157,10 +159,12 @@ pub fn parse(text: Str, layout: Layout = Layout {}) -> Log {
   var reader = csv.reader(text, ',')
   if not next_row(edit reader) { fail BadLine { line: 1, problem: :no_header } }
 
+  spec header = reader.row
   columns = find_columns(reader.row, layout, reader.line)
   names = stage_cells(reader.row, columns, reader.line).map(cell => "{cell.trim()}")
   var log = Log { names, rows: [] }
   while next_row(edit reader) {
+    invariant log.names.size == stage_count(columns, header)
     invariant record(text, log.rows.size) is some(current) and identical(current, reader)
     invariant every i, kept in log.rows { time_of(text, i + 1) is some(time) and time == kept.time }
     invariant every index: Size {
@@ -171,6 +175,10 @@ pub fn parse(text: Str, layout: Layout = Layout {}) -> Log {
 
     spec next = log.rows.size + 1
     prove starts_on(text, next, reader.line)
+    prove if is_well_formed(text, layout, next) {
+      reader.row.size == header.size and has_readings(reader.row, columns, layout.markers)
+    }
+
     row = parse_row(reader.row, columns, layout.markers, reader.line)
     prove time_of(text, next) is some(time) and time == row.time
     prove goes_back(text, next) == (log.rows.last() is some(previous) and row.time < previous.time)
@@ -220,7 +228,22 @@ fn next_row(edit reader: csv.Reader) -> Bool {
   reader.next() catch e { fail BadLine { line: e.line, problem: :not_csv(e.kind) } }
 }
 
+// The columns are those that the layout names, in its order.
+spec fn follows_layout(columns: Columns, header: [Text], layout: Layout) -> Bool {
+  names = layout.stages else return columns is :after_time and 2 <= header.size <= 1 + max_stages
+  columns is :picked(places, row_size)
+    and row_size == header.size
+    and places.size == names.size
+    and every i, place in places {
+      1 <= place < header.size and header[place].trim() == names[i]
+    }
+}
+
 fn find_columns(header: [Text], layout: Layout, line: Size) -> Columns {
+  claim if succeeds { follows_layout(result, header, layout) }
+  claim if has_stages(header, layout) and timestamp.meaning(header[0].trim()) is none { succeeds }
+  claim never fails BadLine { problem: :backwards(_, _), .. }
+
   if header.size < 2 and layout.stages is none { fail BadLine { line, problem: :no_stages } }
   if timestamp.parse(header[0].trim()) is not none { fail BadLine { line, problem: :no_header } }
   if layout.stages is some(names) {
@@ -232,6 +255,9 @@ fn find_columns(header: [Text], layout: Layout, line: Size) -> Columns {
 }
 
 fn find_column(header: [Text], name: Str, line: Size) -> Size {
+  claim succeeds == names_once(header, name)
+  claim if succeeds { 1 <= result < header.size and header[result].trim() == name }
+
   var found: Size? = none
   for i in 1..header.size {
     if header[i].trim() != name { continue }
@@ -251,7 +277,28 @@ fn stage_cells(cells: [Text], columns: Columns, line: Size) -> List<Text> {
   places.map(place => cells[place])
 }
 
+spec fn stage_count(columns: Columns, cells: [Text]) -> Int {
+  if columns is :picked(places, _) { places.size } else { cells.size - 1 }
+}
+
+spec fn has_readings(cells: [Text], columns: Columns, markers: [Text]) -> Bool {
+  if columns is :picked(places, row_size) {
+    cells.size == row_size
+      and every place in places { place < cells.size and is_reading(cells[place], markers) }
+  } else {
+    every i in 1..cells.size { is_reading(cells[i], markers) }
+  }
+}
+
 fn parse_row(cells: [Text], columns: Columns, markers: [Text], line: Size) -> Row {
+  claim if succeeds { result.kelvin.size == stage_count(columns, cells) }
+  claim if has_readings(cells, columns, markers)
+      and timestamp.meaning(cells[0].trim()) is not none {
+    succeeds
+  }
+
+  claim never fails BadLine { problem: :backwards(_, _), .. }
+
   time = timestamp.parse(cells[0].trim())
     else fail BadLine { line, problem: :bad_timestamp(cells[0]) }
   kelvin = stage_cells(cells, columns, line).map(cell => parse_reading(cell, markers, line))
