@@ -165,6 +165,10 @@ fn start_prior(log: Log, stage: Size) -> Prior {
 fn rough_lag(log: Log, stage: Size) -> F64 {
   own = min(stage, 1)  // The rows hold this stage, after the one above it if there is one.
   rows = gaps.bridged(log, stage - own, stage)
+
+  // Two stages that are never read over the same stretch show no lag, so the plate's stands in.
+  if stage > 0 and rows.size < 2 { return rough_lag(log, 0) }
+
   var area = 0.0, fall = 0.0
   for i in 1..rows.size {
     row = rows[i]

@@ -421,3 +421,40 @@ test "an assumed start is held at the stage's first real reading or the plate's,
   expect fit.is_start_assumed == [false, true]
   expect assumed is some(start) and fit.stages[1].start.is_near(start, start * 0.005)
 }
+
+test "a whole run gives back its values, whichever readings drop out" (seed: u8) {
+  set_time_limit(120s)
+  var rng = random.new(seed)
+  stages = drawn_fridge(edit rng)
+  share = 0.7 * rng.float()
+  text = log_text(stages, fridges.seconds_to_floors(stages) * 3 / 2, (_, kelvin) => {
+    if kelvin < 295.0 and rng.float() < share { 0.0 } else { kelvin }
+  }, 20)
+
+  expect_near(to_log(log.parse(text), 4000.0).stages, stages, 1e-3)
+}
+
+test "a plate whose readings stop while it's cooling hasn't stalled, however long the log goes on" {
+  set_time_limit(120s)
+  stages = leaky_fridge(295.0, 3.0)[..1]
+  text = log_text(stages, 8 * hour, (_, kelvin) => if kelvin < 45.0 { 0.0 } else { kelvin })
+  expect to_log(log.parse(text), 4000.0).is_floor_assumed == [true]
+}
+
+test "missing readings don't make a plate count as cooled" {
+  text = log_text(small_fridge(), 8 * hour, (stage, kelvin) => {
+    if stage > 0 { kelvin } else if kelvin > 100.0 { 295.0 } else { 0.0 }
+  })
+
+  expect to_log(log.parse(text), 4000.0) fails Problem.no_cooling
+}
+
+test "two stages that are never read over the same stretch can be fitted" {
+  set_time_limit(120s)
+  stages = leaky_fridge(295.0, 3.0)
+  text = log_text(stages, 3 * hour, (stage, kelvin) => {
+    if (stage == 0) == (kelvin > 100.0) { kelvin } else { 0.0 }
+  }, 60)
+
+  expect_near(to_log(log.parse(text), 4000.0).stages, stages, 1e-3)
+}

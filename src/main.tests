@@ -330,3 +330,12 @@ test "a marker isn't a temperature, even if it looks like one" with scenarios {
 test "a stall is seen though the plate's last readings are missing" with scenarios {
   expect_report("marker-ovl", each("--missing OVL", "--missing OVL --missing --- --missing -1"))
 }
+
+test "the help gives every option" with scenarios {
+  with_tool(() => {
+    help = run_command("--help").stdout
+    for option in ["--plate-capacity J_PER_K", "--stages NAMES", "--missing TEXT", "--from TIME"] {
+      expect help.contains(option)
+    }
+  })
+}
