@@ -1,7 +1,7 @@
 # Notes
 
 ## Open questions
-None.
+- Should an assumed start be held less tightly? It's held at one reading of the plate, as the ticket asks, so that reading's noise goes into the values. In 100 made-up runs from a logger that reads one stage in each row, a first reading that was 0.8 K out left 9 with an unmarked value over 25% out. With that reading exact, none had one. For now it's held, and the caution says so.
 
 ## Rules that must always hold
 1. I'm never told to condense before the fitted pulse-tube plate stays below 4 K for the rest of the run.
@@ -9,7 +9,7 @@ None.
 3. Every fitted capacity and conductance is positive.
 4. A timestamp is accepted only as hours, minutes and seconds, with minutes and seconds under 60, and means exactly that many seconds.
 5. A row whose time goes backwards is rejected, and the message names its line.
-6. If my fridge behaves like the chain, which moves in steps of 20 seconds, a whole run's log from room temperature gives me its values, even with knees far from copper's. If it doesn't, the residuals show that, except for a fridge that differs only by cooling smoothly: about 5 such runs in 100 have an unmarked value over 25% out, or 1 in 100 with 0.2% noise. A log that ends sooner may rest on an assumed floor: a heat leak may not show until the log levels off, and until then the values can be wrong with small residuals. After a precool to 80 K or below, a fall may be too quick to settle the values, even unmarked ones. README.md gives the other limits.
+6. If my fridge behaves like the chain, which moves in steps of 20 seconds, a whole run's log from room temperature gives me its values, even with knees far from copper's. If it doesn't, the residuals show that, except for a fridge that differs only by cooling smoothly: about 5 such runs in 100 have an unmarked value over 25% out, or 1 in 100 with 0.2% noise. A log that ends sooner may rest on an assumed floor: a heat leak may not show until the log levels off, and until then the values can be wrong with small residuals. After a precool to 80 K or below, a fall may be too quick to settle the values, even unmarked ones. A log with missing readings may rest on an assumed start or floor in the same way. README.md gives the other limits.
 7. If my log shows that the plate has leveled off well above 4 K, I'm given no condensing time. "Well above" has no fixed limit: the fitted floor decides.
 8. A floor that was assumed never looks like one that was fitted.
 9. If the stage that's said not to settle has a fitted floor, and a stage below it has an assumed one, I'm warned.
@@ -26,7 +26,7 @@ None.
 - Without `--stages`, a log with more than 8 columns after the time is refused.
 - `--stages` only looks at the columns after the first, so the time column's name neither matches nor counts as a repeat.
 - `--missing` may be given several times, and each adds a marker.
-- An assumed floor is 3 K, or the stage's first real reading if that is lower. It's held tightly and not exactly, so it may print as 3.003. So is an assumed start, which may move by a few kelvin.
+- An assumed floor is 3 K, or the stage's first real reading if that is lower. It's held tightly and not exactly, so it may print as 3.003. So is an assumed start, so 295 K may print as 295.2.
 - A stage has fallen below 10 K only if its last real reading has. An earlier dip leaves its floor assumed.
 - A value that the log says little about stays near a guess: copper's knee of 65 K, and the plate's capacity.
 - Two rows may have the same time. Blank lines are skipped, but count toward line numbers.
