@@ -1,23 +1,25 @@
 # Notes
 
 ## Open questions
-- Should an assumed start be held less tightly? It's held at one reading of the plate, as the ticket asks, so that reading's noise goes into the values. In 100 made-up runs from a logger that reads one stage in each row, a first reading that was 0.8 K out left 9 with an unmarked value over 25% out. With that reading exact, none had one. For now it's held, and the caution says so.
+- Should a plate reading after `--until` still hold the condensing time back? The ticket predicts the time from the fit, but doesn't lift rule 2, so for now it does. A plate that touches 4 K while I condense moves the time to after that, and a file that ends in a warm-up gets no time.
+- Should a lower stage's readings after `--until` hold it back too? For now they don't, since rule 11 only covers fitted rows. So a forecast can come before a later row that has the mixing chamber at 10 K or above.
 
 ## Rules that must always hold
 1. I'm never told to condense before the fitted pulse-tube plate stays below 4 K for the rest of the run.
-2. I'm never told to condense at or before a moment when my own log has the plate at 4 K or above.
+2. I'm never told to condense at or before a moment when my own log has the plate at 4 K or above, even in a row after `--until`.
 3. Every fitted capacity and conductance is positive.
 4. A timestamp is accepted only as hours, minutes and seconds, with minutes and seconds under 60, and means exactly that many seconds.
 5. A row whose time goes backwards is rejected, and the message names its line.
 6. If my fridge behaves like the chain, which moves in steps of 20 seconds, a whole run's log from room temperature gives me its values, even with knees far from copper's. If it doesn't, the residuals show that, except for a fridge that differs only by cooling smoothly: about 5 such runs in 100 have an unmarked value over 25% out, or 1 in 100 with 0.2% noise. A log that ends sooner may rest on an assumed floor: a heat leak may not show until the log levels off, and until then the values can be wrong with small residuals. After a precool to 80 K or below, a fall may be too quick to settle the values, even unmarked ones. A log with missing readings may rest on an assumed start or floor in the same way. README.md gives the other limits.
-7. If my log shows that the plate has leveled off well above 4 K, I'm given no condensing time. "Well above" has no fixed limit: the fitted floor decides.
+7. If my log's fitted rows show that the plate has leveled off well above 4 K, I'm given no condensing time. "Well above" has no fixed limit: the fitted floor decides.
 8. A floor that was assumed never looks like one that was fitted.
 9. If the stage that's said not to settle has a fitted floor, and a stage below it has an assumed one, I'm warned.
-10. A log whose plate hasn't cooled never gets a condensing time.
+10. A log whose plate hasn't cooled in the fitted rows never gets a condensing time.
 11. I'm never told to condense at or before a fitted row where a stage's latest real reading is too warm, or where it has had none.
 12. A start that was assumed never looks like one that was fitted.
 13. Rows before the fit begins are checked for bad lines, and then count for nothing, in any rule.
 14. A missing reading isn't a temperature, even if it looks like one. Each stage goes by its real readings alone.
+15. Readings after `--until` never change a fitted value or a residual. Their rows are still checked for bad lines.
 
 ## Other rules
 - The plate's capacity at 300 K is given and not fitted. It sets the scale, which temperatures can't.
@@ -32,4 +34,5 @@
 - Two rows may have the same time. Blank lines are skipped, but count toward line numbers.
 - A timestamp's fields may have any number of digits, and its hours may be up to 999,999,999.
 - A reading that's neither missing nor above 0 K is refused with its line. So is one that only rounds to 0, such as 1e-999.
-- A log needs rows at six different times from where the fit begins. If the fit never begins, the log has too few rows.
+- A log needs fitted rows at six different times. If the fit never begins, or `--until` comes before it does, the log has too few rows. `--until` may equal `--from`, with the same result.
+- If the fit is cold by the last fitted row and that row isn't, there's no condensing time, even if rows after `--until` are cold.
