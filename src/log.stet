@@ -193,7 +193,7 @@ pub fn parse(text: Str, layout: Layout = Layout {}) -> Log {
 }
 
 // Returns the log from the row where the fit begins. It has no rows if there's no such row.
-pub fn Log.fitted_part(self, from: Seconds) -> Log {
+pub fn Log.starting_at(self, from: Seconds) -> Log {
   spec skipped = @rows.size - result.rows.size
   claim result.names == @names and skipped >= 0 and identical(result.rows, @rows[skipped..])
   claim every row in @rows[..skipped] { row.time < from or row.kelvin[0] is none }
@@ -201,6 +201,16 @@ pub fn Log.fitted_part(self, from: Seconds) -> Log {
 
   first = @rows.find_where(row => row.time >= from and row.kelvin[0] is not none) else @rows.size
   Log { names: @names, rows: copy @rows[first..] }
+}
+
+// Returns the log up to its last row at or before `until`, and the rows after that.
+pub fn Log.split_after(self, until: Seconds) -> (Log, List<Row>) {
+  claim result.0.names == @names and identical(result.0.rows + result.1, @rows)
+  claim every row in result.0.rows { row.time <= until }
+  claim every row in result.1 { row.time > until }
+
+  end = @rows.find_where(row => row.time > until) else @rows.size
+  (Log { names: @names, rows: copy @rows[..end] }, copy @rows[end..])
 }
 
 pub fn Log.readings(self, stage: Size) -> List<Reading> {

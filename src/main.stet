@@ -46,7 +46,7 @@ Options is cli.Cli {
 claim never uses Stdout except [io.write_stdout, cli.read, cli.report]
 
 claim before io.write_stdout(output) {
-  any log.Log.fitted_part(whole, _) returned readings {
+  any log.Log.starting_at(whole, _) returned readings {
     any fit.to_log(fitted_to, _) returned fitted {
       (any log.parse(_, _) returned parsed { identical(parsed, whole) })
         and identical(fitted_to, readings)
@@ -65,7 +65,7 @@ fn run(options: Options) -> Text {
   }
 
   from = timestamp.parse(options.from) else panic("a Time is a timestamp")
-  readings = log.parse(text, layout).fitted_part(from)
+  readings = log.parse(text, layout).starting_at(from)
   fitted = fit.to_log(readings, options.plate_capacity)
   report.text(readings, fitted, condensing.predict(fitted.stages, readings))
 }
