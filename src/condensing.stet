@@ -1,6 +1,6 @@
 // Predicts when the mixture may start condensing. All times are on the log's clock, in seconds.
 import ./chain { Simulation, Stage }
-import ./log { Log, max_stages }
+import ./log { Log, Row, max_stages }
 
 pub const plate_limit = 4.0
 pub const lower_stage_limit = 10.0
@@ -20,11 +20,13 @@ pub fn limit_of(stage: Int) -> F64 {
   if stage == 0 { plate_limit } else { lower_stage_limit }
 }
 
-pub fn predict(stages: [Stage<F64>], log: Log) -> Prediction {
+// `log` has the fitted rows. Of the `later` ones, only the plate's real readings count.
+pub fn predict(stages: [Stage<F64>], log: Log, later: [Row] = []) -> Prediction {
   require not log.rows.is_empty()
 
   spec log_start = log.rows[0].time
-  spec log_end = log.rows[log.rows.size - 1].time
+  spec all_rows = log.rows + later
+  spec log_end = all_rows[all_rows.size - 1].time
 
   // From the predicted time until a year after the log ends, the fitted plate is below 4 K at every
   // step.
@@ -38,27 +40,32 @@ pub fn predict(stages: [Stage<F64>], log: Log) -> Prediction {
     }
   }
 
-  // Every row that has the plate at 4 K or above comes before the predicted time.
+  // Every row that has the plate at 4 K or above comes before the predicted time, fitted or not.
   claim if succeeds and result is :at(time) {
-    every row in log.rows {
+    every row in all_rows {
       if row.kelvin[0] is some(kelvin) { kelvin < 4.0 or row.time < time }
     }
   }
 
-  // So does every row where a stage's latest real reading is too warm, or where it has had none.
+  // So does every fitted row where a stage's latest real reading is too warm, or it has had none.
   claim if succeeds and result is :at(time) {
     every i, row in log.rows {
       every stage in 0..log.names.size { is_known_cold(log, i, stage) or row.time < time }
     }
   }
 
-  // All that `decide` claims holds of the whole fitted run and the whole log.
+  // All that `decide` claims holds of the whole fitted run and all the fitted rows. The later
+  // rows can only hold its time back.
   claim if fitted_run(stages, log_start, log_end) returns run {
-    succeeds and result == decide(run, samples_of(log))
+    succeeds
+      and result == match decide(run, samples_of(log)) {
+        :at(time) => held_back(time, run, plate_samples(later))
+        withheld => withheld
+      }
   }
 
   logged = samples_of(log)
-  fitted = fitted_run(stages, logged[0].time, logged[logged.size - 1].time)
+  fitted = fitted_run(stages, logged[0].time, log.end(later))
 
   // A step is either in the run, or over a year after the log.
   prove every count: Size {
@@ -73,14 +80,19 @@ pub fn predict(stages: [Stage<F64>], log: Log) -> Prediction {
     chain.steps_are_in_order(stages, fitted.size - 1, count)
   }
 
-  decide(fitted, logged)
+  prediction = decide(fitted, logged)
+  if prediction is :at(time) { held_back(time, fitted, plate_samples(later)) } else { prediction }
 }
 
 pub data WarmReading { time: Size, stage: Size, is_missing: Bool }
 
 // Returns the topmost real reading that's too warm in the log's last too-warm row, or else the
-// topmost missing one that counts as too warm.
-pub fn last_warm_reading(log: Log) -> WarmReading? {
+// topmost missing one that counts as too warm. The `later` rows count as they do in `predict`.
+pub fn last_warm_reading(log: Log, later: [Row] = []) -> WarmReading? {
+  if plate_samples(later).last_where(sample => warm_stage(sample) is not none) is some(warm) {
+    return WarmReading { time: warm.time, stage: 0, is_missing: false }
+  }
+
   for i, sample in reverse samples_of(log) {
     topmost = warm_stage(sample) else continue
     for stage, reading in log.rows[i].kelvin {
@@ -130,6 +142,10 @@ spec fn stands_for(kelvin: [F64], log: Log, index: Int) -> Bool {
   kelvin.size == log.names.size and every stage in 0..kelvin.size {
     (kelvin[stage] < limit_of(stage)) == is_known_cold(log, index, stage)
   }
+}
+
+fn plate_samples(rows: [Row]) -> List<Sample> {
+  rows.filter_map(row => row.kelvin[0].map(kelvin => Sample { time: row.time, kelvin: [kelvin] }))
 }
 
 // Returns every step of the simulation. The curve between two steps is straight, so it's below a
@@ -223,6 +239,32 @@ fn decide(fitted: [Sample], logged: [Sample]) -> Prediction {
   if fitted_cold <= logged[logged.size - 1].time < logged_cold { return :contradicted }
 
   :at(first_step_from(fitted, max(fitted_cold, logged_cold)))
+}
+
+// Makes `time` wait for the samples that were logged after the fitted rows.
+fn held_back(time: Size, fitted: [Sample], later: [Sample]) -> Prediction {
+  claim if stays_cold(later, time) { result == :at(time) }
+
+  // Otherwise it moves to the first step from which they stay cold, unless they end warm.
+  claim if result is :at(held) {
+    held >= time and stays_cold(later, held) and every step in fitted {
+      if time <= step.time < held { not stays_cold(later, step.time) }
+    }
+  }
+
+  claim if not stays_cold(later, time) {
+    if stays_cold(later, later[later.size - 1].time) {
+      result is :at(held) and any step in fitted { step.time == held }
+    } else {
+      result is :contradicted
+    }
+  }
+
+  later_cold = cold_from(later)
+  if later_cold <= time { return :at(time) }
+  if later[later.size - 1].time < later_cold { return :contradicted }
+
+  :at(first_step_from(fitted, later_cold))
 }
 
 fn first_step_from(fitted: [Sample], from: Int) -> Size {

@@ -159,3 +159,42 @@ test "whichever readings are missing, the last too-warm row is named and waited 
     some(warm) => :at(warm.time + 60)
   }
 }
+
+// The fit is cold throughout, and ends after the first minute.
+fn predict_with_later(rows: Str) -> Prediction {
+  (run, later) = log.parse("t,plate,mixing\n" + rows).split_after(60)
+  predict([stage_from(3.0, 3.0), stage_from(3.0, 3.0)], run, later)
+}
+
+test "a plate at 4 K after the fitted rows holds the time back" {
+  expect predict_with_later("0:0:0,3,9\n0:2:0,3.999,9\n0:3:0,3,9") == :at(0)
+  expect predict_with_later("0:0:0,3,9\n0:2:0,4,9\n0:3:0,3,9") == :at(140)
+  expect predict_with_later("0:0:0,3,9\n0:2:0,4,9\n0:3:0,3,9\n0:4:0,5,9\n0:5:0,3,9") == :at(260)
+  expect predict_with_later("0:0:50,4,9\n0:1:0,3,9\n0:1:9,4,9\n0:3:0,3,9") == :at(70)
+  expect predict_with_later("0:0:50,4,9\n0:1:0,3,9\n0:1:10,4,9\n0:3:0,3,9") == :at(90)
+}
+
+test "a plate whose last real reading is warm leaves no time, though it isn't fitted" {
+  ending = each("", "\n0:2:0,3,9", "\n0:3:0,,9")
+  expect predict_with_later("0:0:0,3,9\n0:2:0,4,9{ending}") == :contradicted
+}
+
+test "after the fitted rows, lower stages and missing readings don't hold the time back" {
+  expect predict_with_later("0:0:0,3,9\n0:2:0,3,300\n0:3:0,,\n0:4:0,,10") == :at(0)
+}
+
+test "later rows never give a time that the fitted ones withhold" {
+  expect predict_with_later("0:0:0,3,10\n0:1:0,3,\n0:2:0,3,{each("", "9")}") == :contradicted
+  expect predict_with_later("0:1:0,4,9\n0:1:20,4,9\n0:3:0,3,9") == :contradicted
+}
+
+test "a warm plate holds the time back even years after the fitted rows" {
+  expect predict_with_later("0:0:0,3,9\n999999998:0:0,4,9\n999999999:59:59,3,9") is :at(time)
+    and time > 999_999_998 * hour
+}
+
+test "the last warm reading is a later row's only if that's the plate's" {
+  (run, later) = log.parse("t,a,b\n0:0:0,3,10\n0:1:0,5,9\n0:2:0,4,9\n0:3:0,,10").split_after(0)
+  expect last_warm_reading(run, later) == WarmReading { time: 120, stage: 0, is_missing: false }
+  expect last_warm_reading(run, later[2..]) == WarmReading { time: 0, stage: 1, is_missing: false }
+}

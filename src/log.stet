@@ -213,6 +213,9 @@ pub fn Log.split_after(self, until: Seconds) -> (Log, List<Row>) {
   (Log { names: @names, rows: copy @rows[..end] }, copy @rows[end..])
 }
 
+// The time of the file's last row, given the rows that were split off.
+pub fn Log.end(self, later: [Row]) -> Seconds { later.last()?.time else @rows[@rows.size - 1].time }
+
 pub fn Log.readings(self, stage: Size) -> List<Reading> {
   @rows.filter_map(row => row.kelvin[stage].map(kelvin => Reading { time: row.time, kelvin }))
 }

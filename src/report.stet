@@ -3,10 +3,11 @@ import unicode
 import ./chain { Stage }
 import ./condensing { Prediction, WarmReading }
 import ./fit { Fit }
-import ./log { Log }
+import ./log { Log, Row }
 import ./timestamp
 
-pub fn text(log: Log, fit: Fit, prediction: Prediction) -> Text {
+// `log` has the fitted rows, and `later` the rest of the file's.
+pub fn text(log: Log, fit: Fit, prediction: Prediction, later: [Row] = []) -> Text {
   claim result.contains(stage_table(log, fit))
 
   // A stall that may only be a drain gets a last caution, and no other report does.
@@ -14,11 +15,11 @@ pub fn text(log: Log, fit: Fit, prediction: Prediction) -> Text {
     any lowest: Size {
       is_lowest_assumed(fit, lowest)
         and result.ends_with(
-          cautions(log, fit) + drain_caution(log, stage, lowest) + verdict(log, prediction)
+          cautions(log, fit) + drain_caution(log, stage, lowest) + verdict(log, prediction, later)
         )
     }
   } else {
-    result.ends_with(cautions(log, fit) + verdict(log, prediction))
+    result.ends_with(cautions(log, fit) + verdict(log, prediction, later))
   }
 
   first = timestamp.format(log.rows[0].time)
@@ -32,14 +33,14 @@ pub fn text(log: Log, fit: Fit, prediction: Prediction) -> Text {
   }
 
   // One bad reading can hold the prediction back, so say where to look for it.
-  if condensing.last_warm_reading(log) is some(warm) { report += warm_line(log, warm) }
+  if condensing.last_warm_reading(log, later) is some(warm) { report += warm_line(log, warm) }
 
   report += cautions(log, fit)
   if prediction is :stays_warm(stage) and draining_stage(fit, stage) is some(lowest) {
     report += drain_caution(log, stage, lowest)
   }
 
-  report + verdict(log, prediction)
+  report + verdict(log, prediction, later)
 }
 
 fn missing_line(log: Log) -> Text {
@@ -208,7 +209,7 @@ fn slowest_link(stages: [Stage<F64>]) -> Size? {
   List.filled_by(stages.size - 1, i => Size(i + 1)).max_by(stage => lag_seconds(stages, stage))
 }
 
-fn verdict(log: Log, prediction: Prediction) -> Text {
+fn verdict(log: Log, prediction: Prediction, later: [Row] = []) -> Text {
   claim if prediction is :at(time) {
     result == "Condensing may start at {timestamp.format(time)}.\n"
       or result.starts_with("Condensing may start at {timestamp.format(time)}, ")
@@ -216,7 +217,7 @@ fn verdict(log: Log, prediction: Prediction) -> Text {
     result.starts_with("No condensing time: ")
   }
 
-  log_end = log.rows[log.rows.size - 1].time
+  log_end = log.end(later)
   match prediction {
     :at(time) if time > log_end => "Condensing may start at {timestamp.format(time)}, which is {timestamp.format(time - log_end)} after the log ends.\n"
     :at(time) => "Condensing may start at {timestamp.format(time)}.\n"

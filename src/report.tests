@@ -34,6 +34,14 @@ test "each verdict" {
     == "No condensing time: the fit is cold enough by the log's last row, but that row isn't.\n"
 }
 
+test "the log ends at the file's last row, even if that isn't fitted and has no readings" {
+  (run, later) = log.parse("t,plate\n1:00:00,9\n2:00:00,3\n3:00:00,").split_after(hour)
+  expect verdict(run, :at(2 * hour), later) == "Condensing may start at 2:00:00.\n"
+  expect verdict(run, :at(3 * hour), later) == "Condensing may start at 3:00:00.\n"
+  expect verdict(run, :at(3 * hour + 1), later)
+    == "Condensing may start at 3:00:01, which is 0:00:01 after the log ends.\n"
+}
+
 test "a name can't control the terminal" {
   expect log.parse("t,\"a\u{1b}[2J\nb\"").name(0).bytes.all(byte => byte >= ' ')
 }
