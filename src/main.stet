@@ -1,4 +1,5 @@
-// cooldown [--plate-capacity J_PER_K] [--stages NAMES] [--missing TEXT] [--from TIME] [LOG]
+// cooldown [--plate-capacity J_PER_K] [--stages NAMES] [--missing TEXT] [--from TIME]
+//   [--until TIME] [LOG]
 import cli
 import io
 import system
@@ -22,6 +23,10 @@ type Time = Text
   where timestamp.parse(it) is not none,
     "must be hours:minutes:seconds, with minutes and seconds under 60"
 
+fn seconds_in(time: Time) -> timestamp.Seconds {
+  timestamp.parse(time) else panic("a Time is a timestamp")
+}
+
 // Fits a chain of stages to a dilution refrigerator's cooldown log, and predicts when condensing
 // may start. The log is CSV with a header. Each row has hours:minutes:seconds, and then each
 // stage's temperature in kelvin, from the pulse-tube plate down to the mixing chamber.
@@ -31,27 +36,35 @@ data Options {
   stages: StageList?,  // the stages' columns from the plate down, with commas between
   missing: List<cli.AnyText>,  // the logger's marker for a missing reading, besides a blank or 0
   from: Time = "0:00:00",  // fit only the rows at or after this timestamp
+  until: Time?,  // fit only the rows at or before this timestamp
 }
+  where until is not some(end) or seconds_in(from) <= seconds_in(end),
+    "--until is earlier than --from"
 
 Options is cli.Cli {
   log as "LOG",
   plate_capacity as "--plate-capacity J_PER_K",
   stages as "--stages NAMES",
   missing as "--missing TEXT",
-  from as "--from TIME"
+  from as "--from TIME",
+  until as "--until TIME"
 }
 
 // Apart from the help, all that's printed is the report on the parsed log's fitted part, with its
-// fit and the time that they predict.
+// fit and the time that they predict. The fit is given no later row, and the prediction all of
+// them.
 claim never uses Stdout except [io.write_stdout, cli.read, cli.report]
 
 claim before io.write_stdout(output) {
-  any log.Log.starting_at(whole, _) returned readings {
-    any fit.to_log(fitted_to, _) returned fitted {
-      (any log.parse(_, _) returned parsed { identical(parsed, whole) })
-        and identical(fitted_to, readings)
-        and condensing.predict(fitted.stages, readings) returns prediction
-        and output == report.text(readings, fitted, prediction)
+  any log.Log.starting_at(whole, _) returned begun {
+    any log.Log.split_after(split, _) returned (readings, later) {
+      any fit.to_log(fitted_to, _) returned fitted {
+        (any log.parse(_, _) returned parsed { identical(parsed, whole) })
+          and identical(split, begun)
+          and identical(fitted_to, readings)
+          and condensing.predict(fitted.stages, readings, later) returns prediction
+          and output == report.text(readings, fitted, prediction, later)
+      }
     }
   }
 }
@@ -64,10 +77,11 @@ fn run(options: Options) -> Text {
     markers: options.missing.map(marker => marker.text()),
   }
 
-  from = timestamp.parse(options.from) else panic("a Time is a timestamp")
-  readings = log.parse(text, layout).starting_at(from)
+  from = seconds_in(options.from)
+  until = options.until.map(time => seconds_in(time)) else timestamp.latest
+  (readings, later) = log.parse(text, layout).starting_at(from).split_after(until)
   fitted = fit.to_log(readings, options.plate_capacity)
-  report.text(readings, fitted, condensing.predict(fitted.stages, readings))
+  report.text(readings, fitted, condensing.predict(fitted.stages, readings, later), later)
 }
 
 fn main() -> u8 {

@@ -331,10 +331,108 @@ test "a stall is seen though the plate's last readings are missing" with scenari
   expect_report("marker-ovl", each("--missing OVL", "--missing OVL --missing --- --missing -1"))
 }
 
+test "--until leaves out the rows after condensing" with scenarios {
+  expect_report("condensed", "--until 36:00:00")
+}
+
+test "the rows and missing readings are counted from --from to --until" with scenarios {
+  expect_report(
+    "condensed-logger",
+    "--stages '4K plate,still,mixing' --missing OVL --from 3:00:00 --until 39:29:59",
+  )
+}
+
+test "a forecast from --until isn't said to be after a file that goes on" with scenarios {
+  expect_report("condensed-after-gap", "--until 20:00:00")
+}
+
+test "--until at or after the last row changes nothing" with scenarios {
+  expect_report("first-18-hours", each("", "--until 18:00:00", "--until 100:00:00"))
+}
+
+test "rows after --until are still checked for bad lines" with scenarios {
+  with_tool(() => {
+    expect run_command("--until 36:00:00", input: run_file("backwards-after-until.csv"))
+      == refusal(1, "line 77: the time goes backwards, from 38:00:00 to 37:59:59")
+    expect run_command("--until 1:00:00", input: "t,a\n2:00:00,-1\n")
+      == refusal(1, "line 2: the temperature -1 isn't a number of kelvin above 0")
+  })
+}
+
+test "too few rows, too few readings and no cooldown go by the rows up to --until" with scenarios {
+  with_tool(() => {
+    for options in ["--until 0:24:59", "--from 1:00:00 --until 01:0:0"] {
+      expect run_command("{options} run.csv")
+        == refusal(1, "a fit needs rows at six or more different times")
+    }
+
+    expect run_command("--until 1:00:00", input: "t,a\n2:00:00,9\n")
+      == refusal(1, "a fit needs rows at six or more different times")
+    expect run_command("--until 10:00:00", input: run_file("readings-after-until.csv"))
+      == refusal(1, "too few readings for mixing")
+
+    cools_later = run_file("already-stalled.csv") + "99:00:00,3,3,3\n"
+    expect run_command("--until 24:00:00", input: cools_later).stderr
+      .ends_with("no cooldown to fit\n")
+  })
+}
+
+test "--until takes a timestamp that isn't before --from's" with scenarios {
+  options = each(
+    "--until 12:60:00",
+    "--until 12:00",
+    "--until ''",
+    "--until 1000000000:00:00",
+    "--from 10:00:00 --until 9:59:59",
+  )
+  with_tool(() => {
+    refused = run_command("{options} run.csv")
+    expect refused.exit_code == 2 and refused.stdout.is_empty()
+    expect refused.stderr.lines()[0].contains("--until")
+  })
+}
+
+test "a warm plate after --until holds the time back, and is pointed out" with scenarios {
+  input = log_text(small_fridge(), 5 * hour, (_, kelvin) => kelvin) + "6:00:00,4,0.85,0.012\n"
+  with_tool(() => {
+    cold_again = run_command("--until 5:00:00", input: input + "7:00:00,3.2,0.85,0.012\n")
+    expect cold_again.stdout.lines().last_items(2)
+      == ["Last reading that's too warm: plate, at 6:00:00.", "Condensing may start at 6:00:20."]
+    expect run_command("--until 5:00:00", input: input).stdout.lines().last_items(2) == [
+      "Last reading that's too warm: plate, at 6:00:00.",
+      "No condensing time: the fit is cold enough by the log's last row, but that row isn't.",
+    ]
+  })
+}
+
+test "whatever follows --until, the fit is that of the log cut by hand" (seed: u8) with scenarios {
+  set_time_limit(120s)
+  var rng = random.new(seed)
+  hours = rng.between(3, 6)
+  cut = log_text(small_fridge(), hours * hour, (_, kelvin) => kelvin * (1.0 + 0.002 * rng.normal()))
+  later = List.filled_by(rng.between(1, 9), i => {
+    cells = List.filled_by(3, _ => ["", "0.012", "3", "4", "300", "1e300"][rng.below(6)])
+    "{hours + i}:00:01,{cells.join(",")}\n"
+  })
+
+  scenarios.run(main, autostart: false, () => {
+    by_option = run_command("--until {hours}:00:00", input: cut + later.join(""))
+    by_hand = run_command("", input: cut)
+    expect by_option.exit_code == 0
+    expect by_option.stdout.cut_text("Last reading").0 == by_hand.stdout.cut_text("Last reading").0
+  })
+}
+
 test "the help gives every option" with scenarios {
   with_tool(() => {
     help = run_command("--help").stdout
-    for option in ["--plate-capacity J_PER_K", "--stages NAMES", "--missing TEXT", "--from TIME"] {
+    for option in [
+      "--plate-capacity J_PER_K",
+      "--stages NAMES",
+      "--missing TEXT",
+      "--from TIME",
+      "--until TIME",
+    ] {
       expect help.contains(option)
     }
   })

@@ -5,6 +5,8 @@ pub const max_hours = 999_999_999
 
 pub type Seconds = Int where 0 <= it < (max_hours + 1) * 3600
 
+pub const latest: Seconds = (max_hours + 1) * 3600 - 1
+
 spec fn is_number(field: [u8]) -> Bool {
   field.size > 0 and every byte in field { '0' <= byte <= '9' }
 }
