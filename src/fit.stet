@@ -8,6 +8,7 @@ import ./floors { Evidence, reading_spread }
 import ./gaps { FullRow }
 import ./least_squares { Prior, Solution, Sums, max_iterations, minimize }
 import ./log { Log, max_stages }
+import ./timestamp { Seconds }
 
 pub type Fit {
   pub readonly stages: List<Stage<F64>>,
@@ -95,6 +96,19 @@ pub fn to_log(log: Log, plate_capacity: F64) -> Fit {
     is_floor_assumed: evidence.map(shown => shown is :still_warm),
     is_start_assumed: log.rows[0].kelvin.map(reading => reading is none),
     has_converged: solution.has_converged,
+  }
+}
+
+// Two logs that only differ after `until` get the same fit, with the same residuals.
+pub proof fn later_rows_change_no_fit(a: Log, b: Log, count: Size, until: Seconds, capacity: F64) {
+  require a.names == b.names, count <= a.rows.size, count <= b.rows.size
+  require identical(a.rows[..count], b.rows[..count])
+  require every row in a.rows[count..] { row.time > until }
+  require every row in b.rows[count..] { row.time > until }
+
+  claim identical(a.split_after(until).0, b.split_after(until).0)
+  claim if to_log(a.split_after(until).0, capacity) returns fitted {
+    to_log(b.split_after(until).0, capacity) returns other and identical(fitted, other)
   }
 }
 
