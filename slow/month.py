@@ -5,7 +5,7 @@ import sys
 
 sys.dont_write_bytecode = True
 sys.path.insert(0, os.path.join(os.path.dirname(__file__), "..", "test"))
-from fridge import FRIDGE, cool, log_text, ready_minute, zero_above
+from fridge import FRIDGE, condensed, cool, log_text, ready_minute, zero_above
 from program import check_values, predicted_minute, report_on
 
 # The most stages, for a month. The lowest ones move together, so noise blurs their values more.
@@ -15,9 +15,11 @@ report = report_on(log_text(month, names=[f"stage {i}" for i in range(8)]))
 check_values(report, stages, 0.05)
 assert ready_minute(month) - 1 <= predicted_minute(report) <= ready_minute(month) + 2, report
 
-# The same as a logger writes it, with six idle hours, 40 other columns and a 0 until 100 K.
+# The same as a logger writes it, with six idle hours, 40 other columns, a 0 until 100 K and
+# another month after condensing.
 names = [f"stage {i}" for i in range(8)]
-text = log_text(zero_above([month[0]] * 360 + month, 7, 100), names).replace("\n", ",x" * 40 + "\n")
-report = report_on(text, "--stages", ",".join(names), "--from", "6:00:00")
+rows = condensed(zero_above([month[0]] * 360 + month, 7, 100), 30 * 24 * 60)
+text = log_text(rows, names).replace("\n", ",x" * 40 + "\n")
+report = report_on(text, "--stages", ",".join(names), "--from", "6:00:00", "--until", "726:00:00")
 check_values(report, stages, 0.25)
 assert ready_minute(month) - 1 <= predicted_minute(report) - 360 <= ready_minute(month) + 2, report

@@ -3,7 +3,7 @@
 import sys
 
 sys.dont_write_bytecode = True
-from fridge import FRIDGE, cool, log_text, ready_minute
+from fridge import FRIDGE, condensed, cool, log_text, ready_minute
 from program import check_values, predicted_minute, report_on, run
 
 # Three days, once a minute. The true moment lies within the minute before `ready`.
@@ -13,6 +13,10 @@ report = report_on(log_text(rows), "--plate-capacity", "8000")
 check_values(report, FRIDGE, 0.01, scale=2)
 assert ready - 1 <= predicted_minute(report) <= ready + 2, report
 assert "Caution" not in report, report
+
+# With --until, a month of rows after condensing changes nothing.
+text = log_text(condensed(rows, 30 * 24 * 60))
+assert report_on(text, "--plate-capacity", "8000", "--until", "72:00:00") == report
 
 # The first day alone shows the slow link, and forecasts the rest to within an hour.
 report = report_on(log_text(rows[: 24 * 60]))

@@ -51,6 +51,11 @@ def zero_above(rows, stage, limit):
     return [[0 if i == stage and t >= limit else t for i, t in enumerate(row)] for row in rows]
 
 
+def condensed(rows, minutes):
+    """Returns the rows, and then more with the lower stages at 0.85 K and the lowest at 12 mK."""
+    return rows + [[rows[-1][0]] + [0.85] * (len(rows[0]) - 2) + [0.012]] * minutes
+
+
 def log_text(rows, names=NAMES, noise=0.002, every=1):
     rng = random.Random(1)
     lines = [",".join(["time"] + names)]
