@@ -3,6 +3,7 @@
 ## Open questions
 - Should a plate reading after `--until` still hold the condensing time back? The ticket predicts the time from the fit, but doesn't lift rule 2, so for now it does. A plate that touches 4 K while I condense moves the time to after that, and a file that ends in a warm-up gets no time.
 - Should a lower stage's readings after `--until` hold it back too? For now they don't, since rule 11 only covers fitted rows. So a forecast can come before a later row that has the mixing chamber at 10 K or above.
+- Should a stall that only shows after `--until` withhold the time? The ticket has leveling off go by the fitted rows, so for now rule 7 does too. With `--until 3:00:00`, test/runs/stall-220.csv gets a forecast for after its end, with the caution on assumed floors, though its plate ends stuck at 220 K.
 
 ## Rules that must always hold
 1. I'm never told to condense before the fitted pulse-tube plate stays below 4 K for the rest of the run.
