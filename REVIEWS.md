@@ -39,3 +39,38 @@ README.md or NOTES.md names all but the last of these.
 - **A fridge that's warming.** A log whose pulse tube trips at 50:00:00, and which ends two hours later with the plate at 14 K and rising, gets a forecast of 56:45:41. It only has the cautions on floors and ~.
 - **An assumed floor.** A fridge whose mixing chamber never gets below 25 K is given 49:04:47 from its first 30 hours, with the caution on floors.
 - **One bad first reading.** With one stage reading 325 K in the first row, 7 of 30 drawn noisy runs had an unmarked value over 25% out, at worst by four times with a residual of 0.8 K. Skipping that row by `--from` put that one right. One bad reading mid-run did no harm in 30 runs.
+
+## 2027-01-07, second review, at 947e145
+
+The code is as it was for the review above, so I looked elsewhere. I ran about 900 made-up logs through the built program. Nothing panicked or hung, and the slowest took 75 seconds. I found two bugs, both with a thermometer that only reads once it's cold.
+
+These gave good answers: chains of 1, 2 and 6 to 8 stages, knees of 20 to 300 K, a row every second or every hour, readings rounded to 0.1 K, most of a run's middle missing, a week's flat tail, odd `--missing` markers, and other plate capacities. I also tried a scanning logger, thermometers that are stuck, capped or 0.5% out, slow and nearly open links, stages out of order, and logs cut at 30 to 100% of a run. UTF-16, lone CRs, a missing header and a line of only spaces or commas are each refused with a line number.
+
+The bugs' logs are made like this, from test/, with `s` as given below. They are whole, noiseless runs of the chain from 295 K, and the lowest stage reads 0 until it's below 10 K.
+
+    import fridge, stepped
+    rows = fridge.zero_above(stepped.whole_run(s), 2, 10)
+    print(fridge.log_text(rows, names=list("abc"), noise=0), end="")
+
+### 1. A healthy fridge that's already cold is told that its plate never gets below 4 K
+
+- **Input.** `s = [(4000,64,.3,3.1), (510,70,.82,3.5), (1800,76,.035,3.6)]`. The plate reads below 4 K from 23:43:00, and the last row is `25:47:00,3.100,3.500,3.600`.
+- **Right answer.** A time of about 23:45:00, the fridge's values, and b to c as the slowest link. NOTES.md's rule 6 excuses a wrong assumed start or floor, but this start is assumed rightly, at 295 K, and no floor is assumed. With 20 in place of 10, it gets the time and the values.
+- **What it did.** "No condensing time: in the fit, a doesn't settle below 4 K within a year." It gave floors of 5.379 and 7.994 K for 3.1 and 3.5, with no brackets. It named a to b as the slowest link, and gave the slow one a lag of 0.003 hours for 14.3. The values had a ~, and there were cautions on the poor fit. So a sound fridge looks both stalled and unlike the chain.
+- **How often.** This was 1 of 20 drawn three-stage fridges, and it does the same with 0.2% noise. With that noise and both lower stages missing above 20 K, 2 of 12 got this verdict. With both missing above 100 K, none of those 12 did.
+
+### 2. The same kind of log gives a value three times out, unmarked
+
+- **Input.** `s = [(4000,84,.7,3.3), (1200,95,.087,3.6), (910,58,.1,3.7)]`.
+- **Right answer.** The fridge's values, which follow this log exactly, or a ~ on those that are wrong. README.md says that missing readings leave less to go by, but b lacks none, and c's start is assumed rightly.
+- **What it did.** It gave b a knee of 30.88 K for 95, and c a capacity of 662.6 J/K for 910 and a conductance of 0.1375 W/K for 0.1. There was no ~, and no residual was over 0.47 K. The only caution was the one on assumed starts. The time was right.
+- **How often.** Of the same 20 fridges, six had an unmarked value out by a factor of 1.5 to 10, and four of those had no other caution. With 0.2% noise, `fridge.FRIDGE` with its two lowest stages missing above 40 K gets unmarked knees of 34.31 and 130.9 K for 55 and 70.
+
+### More limits that could hurt a user, for the owner to decide
+
+README.md or NOTES.md names all but the first of these. The logs have 0.2% noise.
+
+- **Conductances that vary with temperature.** Rule 6 says that the residuals show a fridge that's unlike the chain. I scaled each conductance by `sqrt(T / 300)`, at its own stage's T. Of 12 whole runs, four stayed under the 2 K limit, and had no ~ or caution, with a value out by a factor of 2.3 to 6.6. `[(4000,73,1.1,3.5), (1600,74,.059,3.7), (2100,85,.042,4)]` got a capacity for c of 7823 J/K. Those four times were right. Real links do vary, so this may be the first limit that a real log meets.
+- **A stage left out of `--stages`.** Take `[(4000,83,.59,3.5), (1600,65,.54,3.7), (1500,74,g,3.8)]` with `--stages a,b`. With `g = .0002` and 72 hours of log, it says "Condensing may start at 3:50:20", when the file has c at 294 K. With `g = .01`, cut at 22:48:00, it says that the plate doesn't settle, though this fridge is cold at 57 hours. Neither report has a caution, or says that a column was left out.
+- **A stall that's too recent to have leveled off.** Bug 1's fridge, with floors of 15, 15.4 and 15.5 K and nothing missing, ends with its plate at 15 K for over two and a half hours. It's told to condense 39 seconds after the log ends, with cautions on the floors and the fit. Four of 12 drawn stalls at 15 K got a time.
+- **An idle start.** With 30 idle minutes first and no `--from`, 25 of 30 drawn runs had an unmarked value out by a factor of 1.35 or more, at worst 7. Two of those had no caution at all. Five idle minutes did no harm.
