@@ -64,6 +64,11 @@ test "a stalled run gets its floors, its values and no condensing time" with sce
   expect_report(each("stall-45", "stall-140", "stall-160", "stall-220"))
 }
 
+test "a long run that has only just stalled gets its floors and no condensing time" with scenarios {
+  set_time_limit(120s)
+  expect_report("stall-15")
+}
+
 test "a healthy run from another simulation gets its values and its time" with scenarios {
   expect_report("healthy")
 }
