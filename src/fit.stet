@@ -40,7 +40,7 @@ pub fn to_log(log: Log, plate_capacity: F64) -> Fit {
   claim if succeeds {
     result.is_floor_assumed.size == log.names.size
       and every i, is_assumed in result.is_floor_assumed {
-        is_assumed == (floors.evidence_of(log.readings(i)) is :still_warm)
+        is_assumed == (floors.evidence_of(log.rows, i) is :still_warm)
       }
   }
 
@@ -76,7 +76,7 @@ pub fn to_log(log: Log, plate_capacity: F64) -> Fit {
   if not floors.has_cooled(log.readings(0)) { fail Problem.no_cooling }
 
   times = log.rows.map(row => Size(row.time - log.rows[0].time))
-  evidence = List.filled_by(log.names.size, i => floors.evidence_of(log.readings(i)))
+  evidence = List.filled_by(log.names.size, i => floors.evidence_of(log.rows, i))
   var solution = search(log, times, priors(log, plate_capacity, evidence), evidence)
     else fail Problem.out_of_range
   if fit_without_stalls(log, times, plate_capacity, evidence) is some(drained) {

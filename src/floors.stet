@@ -1,5 +1,5 @@
-// Decides what a stage's own readings say about its floor.
-import ./log { Reading }
+// Decides what a log's readings say about each stage's floor.
+import ./log { Reading, Row, readings_in }
 
 pub const reading_spread = 0.02  // how far off one reading may be, as a share of it
 
@@ -8,16 +8,40 @@ pub type Evidence =
   | nearly_cold  // It's below 10 K, which is near enough to a usual floor for that to be fitted.
   | still_warm   // Its floor has to be assumed.
 
-pub fn evidence_of(readings: [Reading]) -> Evidence {
+// The stage needs a real reading in these rows.
+pub fn evidence_of(rows: [Row], stage: Size) -> Evidence {
+  readings = readings_in(rows, stage)
   if level_of(readings) is some(level) { return :leveled_off(level) }
-  if readings[readings.size - 1].kelvin < 10.0 { :nearly_cold } else { :still_warm }
+
+  last = readings[readings.size - 1].kelvin
+  if has_fridge_stopped(rows) { return :leveled_off(last) }
+  if last < 10.0 { :nearly_cold } else { :still_warm }
+}
+
+// Down here a fridge holds so little heat that it soon moves, if it's going to. So a stall shows in
+// minutes, however long the run has been.
+const quick_kelvin = 20.0
+const hold_seconds = 20 * 60
+
+fn has_fridge_stopped(rows: [Row]) -> Bool {
+  List
+    .filled_by(rows[0].kelvin.size, stage => readings_in(rows, stage))
+    .all(readings => has_held(readings))
+}
+
+fn has_held(readings: [Reading]) -> Bool {
+  last = readings.last() else return false
+  before =
+    readings.last_where(reading => reading.time <= last.time - hold_seconds) else return false
+  last.kelvin < quick_kelvin
+    and last.kelvin.is_near(before.kelvin, last.kelvin * (reading_spread + rounding))
 }
 
 // How far a stage that has leveled off may move from one fifth of its time to the next.
 const max_drift_of_fall = 0.05   // A stage that cools steadily moves by over 0.2 of its fall.
 const max_drift_of_level = 0.03  // Once it's cold, even brisk cooling is little beside its fall.
 
-// Returns the temperature at which a stage has leveled off, if it has.
+// Returns the temperature at which a stage has leveled off, if its own readings show that it has.
 fn level_of(readings: [Reading]) -> F64? {
   first = readings[0].kelvin
   late = readings[late_reading(readings)].kelvin
@@ -33,7 +57,7 @@ fn level_of(readings: [Reading]) -> F64? {
   if has_cooled(readings) and is_flat { level } else { none }
 }
 
-// Without this share to spare, a fall of exactly 2% would count or not by how its average rounds.
+// Without this share to spare, a change of exactly 2% would count or not by how it rounds.
 const rounding = 1e-10
 
 // Whether a stage's average over the last fifth of its time is over 2% below its first reading.

@@ -1,10 +1,14 @@
 import random
 import ./timestamp
 
-// A stage's readings. `kelvin` gives the one at each of the minutes.
-fn readings_at(minutes: [Int], kelvin: fn(F64) -> F64) -> List<Reading> {
+// The rows of one stage. `kelvin` gives its reading at each of the minutes.
+fn rows_at(minutes: [Int], kelvin: fn(F64) -> F64) -> List<Row> {
   rows = minutes.map(minute => "{timestamp.format(Size(minute * 60))},{kelvin(F64(minute))}\n")
-  log.parse("time,plate\n" + rows.join("")).readings(0)
+  log.parse("time,plate\n" + rows.join("")).rows
+}
+
+fn readings_at(minutes: [Int], kelvin: fn(F64) -> F64) -> List<Reading> {
+  readings_in(rows_at(minutes, kelvin), 0)
 }
 
 fn minutes_to(end: Size) -> List<Int> { List.filled_by(end + 1, minute => minute) }
@@ -146,9 +150,44 @@ fn between(readings: [F64], position: F64) -> F64 {
 }
 
 test "a stage that's still cooling has its floor assumed unless its last reading is below 10 K" {
-  expect evidence_of(readings_at(minutes_to(10), minute => 19.9 - minute)) == :nearly_cold
-  expect evidence_of(readings_at(minutes_to(10), minute => 20.0 - minute)) == :still_warm
+  expect evidence_of(rows_at(minutes_to(10), minute => 19.9 - minute), 0) == :nearly_cold
+  expect evidence_of(rows_at(minutes_to(10), minute => 20.0 - minute), 0) == :still_warm
 
-  dip = readings_at(minutes_to(10), minute => if minute == 2.0 { 5.0 } else { 295.0 - minute })
-  expect evidence_of(dip) == :still_warm
+  dip = rows_at(minutes_to(10), minute => if minute == 2.0 { 5.0 } else { 295.0 - minute })
+  expect evidence_of(dip, 0) == :still_warm
+}
+
+// Both stages cool steadily for days, so neither has leveled off by itself. Then come `last_rows`.
+fn plate_evidence(last_rows: Str) -> Evidence {
+  evidence_of(log.parse("t,a,b\n0:00:00,295,295\n90:00:00,50,50\n" + last_rows).rows, 0)
+}
+
+test "all stages level off together once each is below 20 K and has held to 2% for 20 minutes" {
+  before = each("15,19.999", "15.3,20.398", "14.7,19.6")
+  expect plate_evidence("100:00:00,{before}\n100:20:00,15,19.999") == :leveled_off(15.0)
+}
+
+test "one stage that's too warm, has moved or hasn't held for long enough stops that" {
+  for last_rows in [
+    "100:00:00,15,20\n100:20:00,15,20",
+    "100:00:00,15.301,16\n100:20:00,15,16",
+    "100:00:00,15,15.679\n100:20:00,15,16",
+    "100:00:01,15,16\n100:20:00,15,16",
+    "100:00:00,15,\n100:01:00,15,16\n100:20:00,15,16",
+    "100:00:00,15,16\n100:19:00,15,16\n100:20:00,15,",
+  ] {
+    expect plate_evidence(last_rows) == :still_warm
+  }
+
+  unread = log.parse("t,a,b\n0:00:00,295,\n100:00:00,15,{each("", "16")}\n100:20:00,15,")
+  expect not has_fridge_stopped(unread.rows)
+}
+
+test "each stage holds by its own last reading, and the last that's 20 minutes before that" {
+  for last_rows in [
+    "99:00:00,40,16\n99:20:00,30,16\n100:00:00,15,\n100:20:00,15,\n101:00:00,,",
+    "100:00:00,30,16\n100:00:00,15,16\n100:00:01,30,30\n100:20:00,15,16",
+  ] {
+    expect plate_evidence(last_rows) == :leveled_off(15.0)
+  }
 }

@@ -216,8 +216,10 @@ pub fn Log.split_after(self, until: Seconds) -> (Log, List<Row>) {
 // The time of the file's last row, given the rows that were split off.
 pub fn Log.end(self, later: [Row]) -> Seconds { later.last()?.time else @rows[@rows.size - 1].time }
 
-pub fn Log.readings(self, stage: Size) -> List<Reading> {
-  @rows.filter_map(row => row.kelvin[stage].map(kelvin => Reading { time: row.time, kelvin }))
+pub fn Log.readings(self, stage: Size) -> List<Reading> { readings_in(@rows, stage) }
+
+pub fn readings_in(rows: [Row], stage: Size) -> List<Reading> {
+  rows.filter_map(row => row.kelvin[stage].map(kelvin => Reading { time: row.time, kelvin }))
 }
 
 pub fn Log.first_kelvin(self, stage: Size) -> F64 {
