@@ -410,6 +410,15 @@ test "a warm plate after --until holds the time back, and is pointed out" with s
   })
 }
 
+test "a warm mixing chamber after --until holds the time back, or leaves none" with scenarios {
+  expect_report(each("mixing-cold-late", "mixing-ends-warm"), "--until 2:00:00")
+}
+
+test "a plate that stalls after --until gets no condensing time" with scenarios {
+  set_time_limit(120s)
+  expect_report("stall-after-until", "--until 12:00:00")
+}
+
 test "whatever follows --until, the fit is that of the log cut by hand" (seed: u8) with scenarios {
   set_time_limit(120s)
   var rng = random.new(seed)
