@@ -22,7 +22,7 @@ pub fn limit_of(stage: Int) -> F64 {
 
 // `log` has the fitted rows. Of the `later` ones, only the plate's real readings count.
 pub fn predict(stages: [Stage<F64>], log: Log, later: [Row] = []) -> Prediction {
-  require not log.rows.is_empty()
+  require not log.rows.is_empty(), later.all(row => row.kelvin.size == log.names.size)
 
   spec log_start = log.rows[0].time
   spec all_rows = log.rows + later
@@ -40,10 +40,14 @@ pub fn predict(stages: [Stage<F64>], log: Log, later: [Row] = []) -> Prediction 
     }
   }
 
-  // Every row that has the plate at 4 K or above comes before the predicted time, fitted or not.
+  // Every real reading that's too warm comes before the predicted time, fitted or not.
   claim if succeeds and result is :at(time) {
     every row in all_rows {
-      if row.kelvin[0] is some(kelvin) { kelvin < 4.0 or row.time < time }
+      every stage, reading in row.kelvin {
+        if reading is some(kelvin) {
+          row.time < time or kelvin < if stage == 0 { 4.0 } else { 10.0 }
+        }
+      }
     }
   }
 

@@ -198,3 +198,20 @@ test "the last warm reading is a later row's only if that's the plate's" {
   expect last_warm_reading(run, later) == WarmReading { time: 120, stage: 0, is_missing: false }
   expect last_warm_reading(run, later[2..]) == WarmReading { time: 0, stage: 1, is_missing: false }
 }
+
+// The fit is slower than the fridge and has no heat leak, so it gets cold after the file ends.
+test "wherever the fit ends, a file that ends with its plate stalled gets no time" (seed: u8) {
+  var rng = random.new(seed)
+  healthy = drawn_fridge(edit rng)
+    .map(stage => { Stage { ..stage, conductance: stage.conductance / 10.0 } })
+
+  rise = 2.0 * 100.0.pow(rng.float())
+  stalled = healthy.map(stage => {
+    Stage { ..stage, conductance: stage.conductance * 20.0, floor: stage.floor + rise }
+  })
+
+  seconds = Size(2 * fridges.seconds_to_floors(stalled))
+  (run, later) = exact_log(stalled, seconds).split_after(timestamp.Seconds(rng.below(seconds / 2)))
+  expect predict(healthy, run) is :at(_)
+  expect predict(healthy, run, later) is not :at(_)
+}
