@@ -1,6 +1,7 @@
 // Predicts when the mixture may start condensing. All times are on the log's clock, in seconds.
 import ./chain { Simulation, Stage }
-import ./log { Log, Row, max_stages }
+import ./floors
+import ./log { Log, Reading, Row, max_stages, readings_in }
 
 pub const plate_limit = 4.0
 pub const lower_stage_limit = 10.0
@@ -15,12 +16,13 @@ pub type Prediction =
   | at(time: Size)
   | stays_warm(stage: Size)  // This fitted stage is still too warm when the run ends.
   | contradicted             // The fit is cold by the end of the log, but the log's last row isn't.
+  | stalls_later             // The plate has leveled off too warm, after the fitted rows.
 
 pub fn limit_of(stage: Int) -> F64 {
   if stage == 0 { plate_limit } else { lower_stage_limit }
 }
 
-// `log` has the fitted rows. Of the `later` ones, only the plate's real readings count.
+// `log` has the fitted rows. Of the `later` ones, only the real readings count.
 pub fn predict(stages: [Stage<F64>], log: Log, later: [Row] = []) -> Prediction {
   require not log.rows.is_empty(), later.all(row => row.kelvin.size == log.names.size)
 
@@ -59,11 +61,14 @@ pub fn predict(stages: [Stage<F64>], log: Log, later: [Row] = []) -> Prediction 
   }
 
   // All that `decide` claims holds of the whole fitted run and all the fitted rows. The later
-  // rows can only hold its time back.
+  // rows can only hold its time back, or withhold it.
   claim if fitted_run(stages, log_start, log_end) returns run {
     succeeds
       and result == match decide(run, samples_of(log)) {
-        :at(time) => held_back(time, run, plate_samples(later))
+        :at(time) => match held_back(time, run, later, log.names.size) {
+          :at(_) if has_stalled_later(log, later) => :stalls_later
+          held => held
+        }
         withheld => withheld
       }
   }
@@ -85,7 +90,23 @@ pub fn predict(stages: [Stage<F64>], log: Log, later: [Row] = []) -> Prediction 
   }
 
   prediction = decide(fitted, logged)
-  if prediction is :at(time) { held_back(time, fitted, plate_samples(later)) } else { prediction }
+  :at(time) = prediction else return prediction
+  prove every i, row in log.rows {
+    every stage, reading in row.kelvin {
+      if row.time >= time and reading is some(kelvin) { kelvin < limit_of(stage) }
+    }
+  } by {
+    prove logged[i].time == row.time and stands_for(logged[i].kelvin, log, i)
+  }
+
+  held = held_back(time, fitted, later, log.names.size)
+  if held is :at(_) and has_stalled_later(log, later) { :stalls_later } else { held }
+}
+
+fn has_stalled_later(log: Log, later: [Row]) -> Bool {
+  readings_in(later, 0).last() is some(last)
+    and last.kelvin >= plate_limit
+    and floors.evidence_of(log.rows + later, 0) is :leveled_off(_)
 }
 
 pub data WarmReading { time: Size, stage: Size, is_missing: Bool }
@@ -93,8 +114,9 @@ pub data WarmReading { time: Size, stage: Size, is_missing: Bool }
 // Returns the topmost real reading that's too warm in the log's last too-warm row, or else the
 // topmost missing one that counts as too warm. The `later` rows count as they do in `predict`.
 pub fn last_warm_reading(log: Log, later: [Row] = []) -> WarmReading? {
-  if plate_samples(later).last_where(sample => warm_stage(sample) is not none) is some(warm) {
-    return WarmReading { time: warm.time, stage: 0, is_missing: false }
+  for _, sample in reverse real_samples(later) {
+    stage = warm_stage(sample) else continue
+    return WarmReading { time: sample.time, stage, is_missing: false }
   }
 
   for i, sample in reverse samples_of(log) {
@@ -148,8 +170,11 @@ spec fn stands_for(kelvin: [F64], log: Log, index: Int) -> Bool {
   }
 }
 
-fn plate_samples(rows: [Row]) -> List<Sample> {
-  rows.filter_map(row => row.kelvin[0].map(kelvin => Sample { time: row.time, kelvin: [kelvin] }))
+// Here a missing reading is never too warm.
+fn real_samples(rows: [Row]) -> List<Sample> {
+  rows.map(row => {
+    Sample { time: row.time, kelvin: row.kelvin.map(reading => reading else -F64.infinity()) }
+  })
 }
 
 // Returns every step of the simulation. The curve between two steps is straight, so it's below a
@@ -245,30 +270,54 @@ fn decide(fitted: [Sample], logged: [Sample]) -> Prediction {
   :at(first_step_from(fitted, max(fitted_cold, logged_cold)))
 }
 
-// Makes `time` wait for the samples that were logged after the fitted rows.
-fn held_back(time: Size, fitted: [Sample], later: [Sample]) -> Prediction {
-  claim if stays_cold(later, time) { result == :at(time) }
+spec fn reads_cold(rows: [Row], from: Int) -> Bool {
+  every row in rows {
+    every stage, reading in row.kelvin {
+      if row.time >= from and reading is some(kelvin) {
+        kelvin < if stage == 0 { 4.0 } else { 10.0 }
+      }
+    }
+  }
+}
 
-  // Otherwise it moves to the first step from which they stay cold, unless they end warm.
+// Makes `time` wait for the real readings that were logged after the fitted rows.
+fn held_back(time: Size, fitted: [Sample], later: [Row], stage_count: Size) -> Prediction {
+  claim if reads_cold(later, time) { result == :at(time) }
+
+  // Otherwise it moves to the first step from which they stay cold, unless one stage's end warm.
   claim if result is :at(held) {
-    held >= time and stays_cold(later, held) and every step in fitted {
-      if time <= step.time < held { not stays_cold(later, step.time) }
+    held >= time and reads_cold(later, held) and every step in fitted {
+      if time <= step.time < held { not reads_cold(later, step.time) }
     }
   }
 
-  claim if not stays_cold(later, time) {
-    if stays_cold(later, later[later.size - 1].time) {
-      result is :at(held) and any step in fitted { step.time == held }
-    } else {
+  claim if not reads_cold(later, time) {
+    if any stage in 0..stage_count { ends_warm(readings_in(later, stage), stage, time) } {
       result is :contradicted
+    } else {
+      result is :at(held) and any step in fitted { step.time == held }
     }
   }
 
-  later_cold = cold_from(later)
+  later_cold = cold_from(real_samples(later))
   if later_cold <= time { return :at(time) }
-  if later[later.size - 1].time < later_cold { return :contradicted }
+  for stage in 0..stage_count {
+    if ends_warm(readings_in(later, stage), stage, time) { return :contradicted }
+  }
 
   :at(first_step_from(fitted, later_cold))
+}
+
+// Whether a stage is too warm at the last moment when it's read, and that's at or after `from`.
+fn ends_warm(readings: [Reading], stage: Size, from: Size) -> Bool {
+  claim result == any reading in readings {
+    reading.time == readings[readings.size - 1].time
+      and reading.time >= from
+      and reading.kelvin >= if stage == 0 { 4.0 } else { 10.0 }
+  }
+
+  end = readings.last()?.time else return false
+  end >= from and readings.any(reading => reading.time == end and reading.kelvin >= limit_of(stage))
 }
 
 fn first_step_from(fitted: [Sample], from: Int) -> Size {

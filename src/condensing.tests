@@ -179,8 +179,33 @@ test "a plate whose last real reading is warm leaves no time, though it isn't fi
   expect predict_with_later("0:0:0,3,9\n0:2:0,4,9{ending}") == :contradicted
 }
 
-test "after the fitted rows, lower stages and missing readings don't hold the time back" {
-  expect predict_with_later("0:0:0,3,9\n0:2:0,3,300\n0:3:0,,\n0:4:0,,10") == :at(0)
+test "after the fitted rows, a lower stage holds the time back, and a missing reading doesn't" {
+  expect predict_with_later("0:0:0,3,9\n0:2:0,3,300\n0:3:0,,\n0:4:0,,10") == :contradicted
+  expect predict_with_later("0:0:0,3,9\n0:2:0,3,10\n0:3:0,,\n0:4:0,,9.999\n0:5:0,,") == :at(140)
+}
+
+test "a stage that ends warm leaves no time, however long another holds it back" {
+  expect predict_with_later("0:0:0,3,9\n0:2:0,3,10\n0:3:0,4,\n0:4:0,3,") == :contradicted
+  expect predict_with_later("0:0:0,3,9\n0:2:0,4,9\n0:3:0,,10\n0:4:0,,9") == :contradicted
+}
+
+test "whatever follows the fitted rows, each stage holds the time back by itself" (seed: u16) {
+  var rng = random.new(seed)
+  cells = List.filled_by(rng.between(1, 6), _ => {
+    [["", "3", "3", "4"][rng.below(4)], ["", "4", "4", "10"][rng.below(4)]]
+  })
+
+  var time = 0, ends_warm = false
+  for stage, warm in ["4", "10"] {
+    if cells.find_last_where(row => row[stage] == warm) is some(i) {
+      time = max(time, (i + 2) * 60 + step_seconds)
+      if cells[i + 1..].all(row => row[stage].is_empty()) { ends_warm = true }
+    }
+  }
+
+  rows = List.filled_by(cells.size, i => "0:{i + 2}:0,{cells[i].join(",")}\n")
+  expect predict_with_later("0:0:0,3,9\n" + rows.join(""))
+    == if ends_warm { :contradicted } else { :at(Size(time)) }
 }
 
 test "later rows never give a time that the fitted ones withhold" {
@@ -193,10 +218,37 @@ test "a warm plate holds the time back even years after the fitted rows" {
     and time > 999_999_998 * hour
 }
 
-test "the last warm reading is a later row's only if that's the plate's" {
-  (run, later) = log.parse("t,a,b\n0:0:0,3,10\n0:1:0,5,9\n0:2:0,4,9\n0:3:0,,10").split_after(0)
-  expect last_warm_reading(run, later) == WarmReading { time: 120, stage: 0, is_missing: false }
-  expect last_warm_reading(run, later[2..]) == WarmReading { time: 0, stage: 1, is_missing: false }
+test "the last warm reading is the topmost real one in the last later row that has any" {
+  (run, later) =
+    log.parse("t,a,b\n0:0:0,3,10\n0:1:0,5,9\n0:2:0,4,10\n0:3:0,,10\n0:4:0,3,").split_after(0)
+  expect last_warm_reading(run, later) == WarmReading { time: 180, stage: 1, is_missing: false }
+  expect last_warm_reading(run, later[..2])
+    == WarmReading { time: 120, stage: 0, is_missing: false }
+  expect last_warm_reading(run, later[3..]) == WarmReading { time: 0, stage: 1, is_missing: false }
+}
+
+// The fit is cold after a week, which is after the file ends.
+fn predict_slowly(rows: Str, until_hour: Int) -> Prediction {
+  slow = Stage { ..stage_from(295.0, 3.0), conductance: 0.08 }
+  (run, later) = log.parse("t,plate,mixing\n0:00:00,295,295\n" + rows)
+    .split_after(timestamp.Seconds(until_hour * hour))
+  predict([slow, slow], run, later)
+}
+
+test "a later stall needs a plate that's last read after the fit, at 4 K or above" {
+  expect predict_slowly("50:00:00,4,90\n60:00:00,4,50\n61:00:00,,", each(0, 59)) == :stalls_later
+  expect predict_slowly("50:00:00,4,90\n60:00:00,4,50\n61:00:00,,40", 60) is :at(_)
+  expect predict_slowly("50:00:00,4,90\n60:00:00,3.999,50", 0) is :at(_)
+  expect predict_slowly("50:00:00,5,90\n60:00:00,4,90", 0) is :at(_)
+}
+
+test "a later stall is also seen when all stages stop together" {
+  expect predict_slowly("50:00:00,50,90\n60:00:00,7,8\n60:20:00,7,8", each(0, 60)) == :stalls_later
+  expect predict_slowly("50:00:00,50,90\n60:00:00,7,9\n60:20:00,7,8", 0) is :at(_)
+}
+
+test "a later stall isn't the verdict if there's no time anyway" {
+  expect predict_slowly("500:00:00,7,8\n600:00:00,7,8", 0) == :contradicted
 }
 
 // The fit is slower than the fridge and has no heat leak, so it gets cold after the file ends.
@@ -213,5 +265,5 @@ test "wherever the fit ends, a file that ends with its plate stalled gets no tim
   seconds = Size(2 * fridges.seconds_to_floors(stalled))
   (run, later) = exact_log(stalled, seconds).split_after(timestamp.Seconds(rng.below(seconds / 2)))
   expect predict(healthy, run) is :at(_)
-  expect predict(healthy, run, later) is not :at(_)
+  expect predict(healthy, run, later) == :stalls_later
 }

@@ -224,6 +224,7 @@ fn verdict(log: Log, prediction: Prediction, later: [Row] = []) -> Text {
     :stays_warm(stage) => "No condensing time: in the fit, {log.name(stage)} doesn't settle below {condensing.limit_of(stage)} K within a year.\n"
     :contradicted =>
       "No condensing time: the fit is cold enough by the log's last row, but that row isn't.\n"
+    :stalls_later => "No condensing time: after the fitted rows, {log.name(0)} has leveled off at {condensing.plate_limit} K or above.\n"
   }
 }
 

@@ -32,6 +32,8 @@ test "each verdict" {
     == "No condensing time: in the fit, stage 2 doesn't settle below 10 K within a year.\n"
   expect verdict(run, :contradicted)
     == "No condensing time: the fit is cold enough by the log's last row, but that row isn't.\n"
+  expect verdict(run, :stalls_later)
+    == "No condensing time: after the fitted rows, plate has leveled off at 4 K or above.\n"
 }
 
 test "the log ends at the file's last row, even if that isn't fitted and has no readings" {
