@@ -271,6 +271,20 @@ test "--stages takes up to 8 different names, and no empty one" with scenarios {
   })
 }
 
+test "a quote in a note is plain text" with scenarios {
+  with_tool(() => {
+    printed = run_command("--stages plate,still,mixing", input: run_file("quoted-notes.csv")).stdout
+    expect printed.starts_with("Fitted 73 rows, from 0:00:00 to 6:00:00.\n")
+  })
+}
+
+test "two ditto marks can't hide the rows between them" with scenarios {
+  with_tool(() => {
+    expect run_command("--stages plate,still,mixing", input: run_file("ditto-marks.csv"))
+      == refusal(1, "line 21: a quote isn't closed before the row on line 22")
+  })
+}
+
 test "--from leaves out a logger's idle hours, and times stay on its clock" with scenarios {
   expect_report("logger-columns", "--stages '4K plate, still,mixing' --from 2:45:00")
 }
