@@ -1,3 +1,5 @@
+import random
+
 fn complaint(text: Str, layout: Layout = Layout {}) -> Text {
   _ = parse(text, layout) catch e { return "{e}" }
   "accepted"
@@ -145,4 +147,58 @@ test "the fit ends at the last row at or before a time, whatever that row lacks"
   (fitted, later) = log.split_after(Seconds(until))
   expect fitted.rows == log.rows[..kept]
   expect later == log.rows[kept..]
+}
+
+type Note = blank | inches | comma | two_lines | ditto | opened | closed
+
+table written(note: Note) -> Str {
+  :blank     => ""
+  :inches    => `6" flange`
+  :comma     => `"valve 2, ""B"""`
+  :two_lines => "\"1:00:00, topped up\n2:00:00\nthe trap, again\""
+  :ditto     => `"`
+  :opened    => `"as before`
+  :closed    => `6"`
+}
+
+// The header has notes too. A row's time is its place in the log.
+test "whatever the notes hold, every row is read, or the first that runs on is named" (
+  notes: List<(Note, Note)>,
+  is_crlf: Bool,
+  is_padded: Bool,
+) {
+  var text = "", runs_on: Size? = none
+  for i, (left, right) in notes + [(:blank, :blank)] {
+    opens = [left, right].map(note => note is :ditto | :opened)
+    if runs_on is none and opens.has(true) { runs_on = text.count("\n") + 1 }
+
+    // A quote that opens the left note would be closed in its own row by one in the right.
+    own = "{written(left)},{if opens[0] { "" } else { written(right) }}"
+    text += if i == 0 {
+      "t,a,{own}\n"
+    } else if is_padded {
+      " {i}:0:0 ,9,{own}\n"
+    } else {
+      "{i}:00:00,9,{own}\n"
+    }
+  }
+
+  if is_crlf { text = text.replace("\n", "\r\n") }
+  if runs_on is some(first) {
+    expect parse(text, named(["a"])) fails BadLine { line, .. } and line == first
+  } else {
+    expect parse(text, named(["a"])).rows.map(row => row.time / 3600)
+      == List.filled_by(notes.size, i => i + 1)
+  }
+}
+
+test "wherever quotes fall in the notes, a log that's accepted has all of its rows" (seed: u16) {
+  var rng = random.new(seed)
+  rows = List.filled_by(rng.between(1, 5), i => {
+    note = List.filled_by(rng.below(3), _ => ["\"", "\"", "\"", "x", " ", ",", "\n"][rng.below(7)])
+    "{i}:00:00,9,{note.join("")}\n"
+  })
+
+  log = parse("t,a,note\n" + rows.join(""), named(["a"])) catch BadLine(_) { return }
+  expect log.rows.size == rows.size
 }
