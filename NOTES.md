@@ -2,6 +2,7 @@
 
 ## Open questions
 - Should a stall that only shows after `--until` withhold the time if the plate's thermometer was lost before then? The ticket asks for a plate reading after `--until`, so for now it doesn't.
+- Are spaces "other text" before a quote? For now they aren't, so a cell such as ` "open"` is still refused with its line, since it may have been meant as a quoted one.
 
 ## Rules that must always hold
 1. I'm never told to condense before the fitted pulse-tube plate stays below 4 K for the rest of the run.
@@ -19,6 +20,7 @@
 13. Rows before the fit begins are checked for bad lines, and then count for nothing, in any rule.
 14. A missing reading isn't a temperature, even if it looks like one. Each stage goes by its real readings alone.
 15. Readings after `--until` never change a fitted value or a residual. Their rows are still checked for bad lines.
+16. No logged row is ever lost inside another row's cell.
 
 ## Other rules
 - The plate's capacity at 300 K is given and not fitted. It sets the scale, which temperatures can't.

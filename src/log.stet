@@ -32,6 +32,7 @@ pub data BadLine { line: Size, problem: Problem }
 
 pub type Problem =
   | not_csv(csv.ErrorKind)
+  | row_in_cell(line: Size)
   | no_header
   | no_stages
   | too_many_stages
@@ -50,6 +51,7 @@ pub BadLine is Shown {
 fn describe(problem: Problem) -> LogLine {
   match problem {
     :not_csv(kind) => "{kind.message()}"
+    :row_in_cell(line) => "a quote isn't closed before the row on line {line}"
     :no_header => "expected a header that names the columns, such as time,plate,still,mixing"
     :no_stages => "expected a time column and then a column for each stage, with commas between"
     :too_many_stages => "there are more than {max_stages} stages"
@@ -139,6 +141,49 @@ spec fn starts_on(text: Str, index: Int, line: Int) -> Bool {
 }
 
 pub fn parse(text: Str, layout: Layout = Layout {}) -> Log {
+  // With no row inside a cell, what `parse_strict` claims holds here too. With one, there's no log.
+  claim if strict_csv(text) returns mended {
+    if first_row_in_cell(mended) is none {
+      (if parse_strict(mended, layout) returns log { succeeds and identical(result, log) })
+        and if parse_strict(mended, layout) fails BadLine { line, problem } {
+          fails BadLine { line: named, problem: given } and named == line and given == problem
+        }
+    } else {
+      fails
+    }
+  }
+
+  strict = strict_csv(text)
+  (at, refusal) = first_row_in_cell(strict) else return parse_strict(strict, layout)
+
+  // Any fault before that row comes first.
+  _ = parse_strict(strict[..at], layout) catch BadLine { problem: :not_csv(:unclosed_quote), .. } {}
+  fail refusal
+}
+
+// Quotes each cell that has a quote after other text, as in 6" flange. No line moves.
+fn strict_csv(text: Str) -> Text { csv.repair(text, ',', csv.Leniency { quotes: :allow_bare }) }
+
+// Finds the first line inside a quoted cell that begins as a row does, and returns its offset. In
+// strict CSV, a line is inside a cell just when an odd number of quotes come before it.
+fn first_row_in_cell(strict: Str) -> (Size, BadLine)? {
+  var at = 0, number = 0, row_start = 0, quotes = 0
+  for line in strict.split('\n') {
+    number += 1
+    if quotes % 2 == 0 {
+      row_start = number
+    } else if line.cut(',') is (time, some(_)) and timestamp.parse(time.trim()) is not none {
+      return (at, BadLine { line: row_start, problem: :row_in_cell(number) })
+    }
+
+    quotes += line.count("\"")
+    at += line.size + 1
+  }
+
+  none
+}
+
+fn parse_strict(text: Str, layout: Layout) -> Log {
   // An accepted log has a row for every record after the header, at exactly that record's time.
   claim if succeeds {
     record(text, result.rows.size + 1) is none

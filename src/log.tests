@@ -202,3 +202,19 @@ test "wherever quotes fall in the notes, a log that's accepted has all of its ro
   log = parse("t,a,note\n" + rows.join(""), named(["a"])) catch BadLine(_) { return }
   expect log.rows.size == rows.size
 }
+
+test "a quote that runs on is named by its row's first line, after any earlier fault" {
+  layout = named(["a"])
+  expect complaint("t,a,b,c\n\n0:0:0,9,\"x\ny\",\"\nz\n0:1:0,9,,\n", layout)
+    == "line 3: a quote isn't closed before the row on line 6"
+  expect complaint("t,a,b\n0:1:0,9,\n0:0:0,9,\n0:2:0,9,\"\n0:3:0,9,\"\n", layout)
+    == "line 3: the time goes backwards, from 0:01:00 to 0:00:00"
+  expect complaint("t,a,b\n0:0:0,9, \"\n0:1:0,9,\n", layout)
+    == "line 2: an unquoted cell contains a quote"
+}
+
+test "a quote is plain text in a name or a stage's cell too" {
+  expect parse("t,6\" plate\n0:0:0,9\n").names == ["6\" plate"]
+  expect parse("t,a\n0:0:0,9\"\n") fails BadLine { line: 2, problem: :bad_temperature(_) }
+  expect parse("t,a\n0:0:0,\"9\n0:1:0,8\"\n") fails BadLine { line: 2, problem: :row_in_cell(3) }
+}
