@@ -278,6 +278,10 @@ test "a quote in a note is plain text" with scenarios {
   })
 }
 
+test "a fit that begins with the plate at 80 K or below gets a caution" with scenarios {
+  expect_report("quoted-notes", "--stages plate,still,mixing --from 1:25:00")
+}
+
 test "two ditto marks can't hide the rows between them" with scenarios {
   with_tool(() => {
     expect run_command("--stages plate,still,mixing", input: run_file("ditto-marks.csv"))

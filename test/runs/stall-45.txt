@@ -11,4 +11,5 @@ Both are scaled to the plate's capacity, which is given and not fitted.
 
 Slowest link between stages: still to mixing.
 Last reading that's too warm: plate, at 16:00:00.
+Caution: the fit begins with the plate at 80 K or below, so even values with no ~ may be far out.
 No condensing time: in the fit, plate doesn't settle below 4 K within a year.

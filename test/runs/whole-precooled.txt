@@ -11,4 +11,5 @@ Both are scaled to the plate's capacity, which is given and not fitted.
 
 Slowest link between stages: still to mixing chamber.
 Last reading that's too warm: 4K plate, at 3:15:00.
+Caution: the fit begins with the plate at 80 K or below, so even values with no ~ may be far out.
 Condensing may start at 3:18:20.
