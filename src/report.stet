@@ -154,6 +154,7 @@ const poor_residual = 2.0  // K
 
 const floor_caution = "Caution: floors in brackets are assumed. If one is wrong, so are the other values and any forecast.\n"
 const start_caution = "Caution: starts in brackets are assumed. If one is wrong, so are the other values and any forecast.\n"
+const cold_start_caution = "Caution: the fit begins with the plate at 80 K or below, so even values with no ~ may be far out.\n"
 const stopped_caution = "Caution: the fit was still improving when it stopped.\n"
 
 fn poor_fit_caution(log: Log, stage: Size) -> Text {
@@ -172,6 +173,15 @@ fn cautions(log: Log, fit: Fit) -> Text {
     } else {
       result.starts_with(start_caution)
     }
+  }
+
+  // However well a cold start is fitted, its caution comes right after those two.
+  claim if log.rows.first()?.kelvin[0] is some(kelvin) and kelvin <= 80.0 {
+    result.starts_with(
+      (if fit.is_floor_assumed.has(true) { floor_caution } else { "" })
+        + (if fit.is_start_assumed.has(true) { start_caution } else { "" })
+        + cold_start_caution
+    )
   }
 
   claim if not fit.has_converged { result.ends_with(stopped_caution) }

@@ -159,3 +159,16 @@ test "a start that the first row lacks is in brackets, with its caution after th
     "\n{assumed_floors_line}\n{assumed_starts_line}\nCaution: values marked ~"
   )
 }
+
+test "the caution on a cold start goes by the plate's first reading alone" {
+  var rng = random.new(1)
+  (plate, still) = each((80.0, 200.0), (80.001, 200.0), (20.0, 0.0), (200.0, 50.0))
+  var stages = leaky_fridge(plate, 3.0)
+  stages[1].start = max(still, plate)
+  printed = report_on(log_text(stages, 1800, (stage, kelvin) => {
+    if kelvin == stages[stage].start { [plate, still][stage] } else { kelvin + 0.1 * rng.normal() }
+  }))
+
+  expect printed.count("Caution: the fit begins with the plate at 80 K or below")
+    == if plate <= 80.0 { 1 } else { 0 }
+}
