@@ -151,6 +151,7 @@ fn bracketed(value: F64, is_assumed: Bool) -> Text {
 }
 
 const poor_residual = 2.0  // K
+const cold_start_kelvin = 80.0
 
 const floor_caution = "Caution: floors in brackets are assumed. If one is wrong, so are the other values and any forecast.\n"
 const start_caution = "Caution: starts in brackets are assumed. If one is wrong, so are the other values and any forecast.\n"
@@ -192,6 +193,7 @@ fn cautions(log: Log, fit: Fit) -> Text {
   var lines = ""
   if fit.is_floor_assumed.has(true) { lines += floor_caution }
   if fit.is_start_assumed.has(true) { lines += start_caution }
+  if log.first_kelvin(0) <= cold_start_kelvin { lines += cold_start_caution }
 
   has_rough_value = fit.spreads[1..].any(spread => is_rough(spread.capacity))
     or fit.spreads.any(spread => is_rough(spread.knee) or is_rough(spread.conductance))
