@@ -340,6 +340,11 @@ test "a mixing chamber that reads 0 until 100 K gets its values" with scenarios 
   expect_report("mixing-below-100")
 }
 
+test "a mixing chamber that reads 0 until 10 K gets its values and its time" with scenarios {
+  set_time_limit(240s)
+  expect_report(each("mixing-below-10", "mixing-below-10-knee"))
+}
+
 test "a logger may read one stage in each row" with scenarios { expect_report("scanned") }
 
 test "a thermometer that's lost while it's warm leaves no condensing time" with scenarios {
