@@ -51,6 +51,15 @@ def zero_above(rows, stage, limit):
     return [[0 if i == stage and t >= limit else t for i, t in enumerate(row)] for row in rows]
 
 
+def read_only_when_cold(rows, rng):
+    """Returns the rows with the lowest stage, the lowest two or a middle one at 0 until it's cold."""
+    lowest = len(rows[0]) - 1
+    limit = rng.choice([10, 10, 10, 20, 40, 100])
+    for stage in rng.choice([[lowest]] * 3 + [[lowest - 1, lowest], [rng.randrange(1, lowest)]]):
+        rows = zero_above(rows, stage, limit)
+    return rows
+
+
 def condensed(rows, minutes):
     """Returns the rows, and then more with the lower stages at 0.85 K and the lowest at 12 mK."""
     return rows + [[rows[-1][0]] + [0.85] * (len(rows[0]) - 2) + [0.012]] * minutes
