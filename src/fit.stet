@@ -32,8 +32,6 @@ pub data TooFewReadings { name: Text }
 const values_per_stage = 5
 const max_unknowns = values_per_stage * max_stages
 
-type Number = Dual<F64, max_unknowns>
-
 // Temperatures only show the ratios of capacities and conductances, so `plate_capacity`, in J/K at
 // room temperature, sets their scale.
 pub fn to_log(log: Log, plate_capacity: F64) -> Fit {
@@ -372,8 +370,18 @@ fn descend(log: Log, times: [Size], priors: [Prior], start: [F64], limit: Size) 
 
 // Compares the chain with the log, and differentiates each residual by every unknown.
 fn measure(log: Log, times: [Size], logs: [F64], scale: Scale) -> Sums? {
+  // Nearly all of the time goes on derivatives, so a short chain carries no more than it needs.
+  match logs.size / values_per_stage {
+    1..=3 => measure_with<15>(log, times, logs, scale)
+    4 => measure_with<20>(log, times, logs, scale)
+    5 => measure_with<25>(log, times, logs, scale)
+    else => measure_with<max_unknowns>(log, times, logs, scale)
+  }
+}
+
+fn measure_with<n>(log: Log, times: [Size], logs: [F64], scale: Scale) -> Sums? {
   var sums = Sums.new(logs.size)
-  chain.sample(stages_of(variables(logs)), times, (index, temperatures) => {
+  chain.sample(stages_of(variables<n>(logs)), times, (index, temperatures) => {
     for i, reading in log.rows[index].kelvin {
       logged = reading else continue
       residual = scaled(temperatures.kelvin[i], scale) - scaled(logged, scale)
@@ -388,9 +396,9 @@ fn measure(log: Log, times: [Size], logs: [F64], scale: Scale) -> Sums? {
 
 // Returns the value behind each logarithm. The first is the plate's capacity, which is given no
 // derivative, so that the search leaves it alone.
-fn variables(logs: [F64]) -> List<Number> {
+fn variables<n>(logs: [F64]) -> List<Dual<F64, n>> {
   List.filled_by(logs.size, i => {
-    var variable = Number(logs[i])
+    var variable = Dual<F64, n>(logs[i])
     if i > 0 { variable.d[i] = 1.0 }
     variable.exp()
   })

@@ -183,8 +183,8 @@ test "the plate's capacity scales the capacities and conductances, and nothing e
 test "the duals' derivatives match finite differences" {
   logs = values_of(small_fridge()).map(value => value.ln())
   times: List<Size> = [hour, 3 * hour + 7, 4 * hour, 7 * hour]
-  var exact = List<List<Number>>()
-  chain.sample(stages_of(variables(logs)), times, (_, at) => exact.push(copy at.kelvin[..3]))
+  var exact = List<List<Dual<F64, 15>>>()
+  chain.sample(stages_of(variables<15>(logs)), times, (_, at) => exact.push(copy at.kelvin[..3]))
 
   for unknown in 1..logs.size {
     var slopes = List.filled(times.size, [0.0; 3])
@@ -200,6 +200,15 @@ test "the duals' derivatives match finite differences" {
       for i, kelvin in row { expect kelvin.d[unknown].is_near(slopes[index][i], 1e-4) }
     }
   }
+}
+
+test "carrying fewer derivatives changes no sum, however long the chain is" {
+  stages = List.filled(each(1..=max_stages), small_fridge()[0])
+  run = exact_log(stages, 1500)
+  times = run.rows.map(row => Size(row.time))
+  logs = values_of(stages).map(value => value.ln() + 0.01)
+  expect measure(run, times, logs, :whole_range)
+    == measure_with<max_unknowns>(run, times, logs, :whole_range)
 }
 
 test "a log with nothing to fit is refused" {
