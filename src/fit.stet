@@ -178,8 +178,12 @@ fn rough_lag(log: Log, stage: Size) -> F64 {
   own = min(stage, 1)  // The rows hold this stage, after the one above it if there is one.
   rows = gaps.bridged(log, stage - own, stage)
 
-  // Two stages that are never read over the same stretch show no lag, so the plate's stands in.
-  if stage > 0 and rows.size < 2 { return rough_lag(log, 0) }
+  // Unless both stages are read together while they're warm, the plate's lag stands in. A cold
+  // stage holds so little heat that it hardly trails at all.
+  if stage > 0
+      and (rows.size < 2 or gaps.is_read_late(log, stage - 1) or gaps.is_read_late(log, stage)) {
+    return rough_lag(log, 0)
+  }
 
   var area = 0.0, fall = 0.0
   for i in 1..rows.size {

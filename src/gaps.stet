@@ -62,6 +62,11 @@ fn has_hidden_fall(log: Log, stage: Size) -> Bool {
   false
 }
 
+// Whether a stage's readings only begin once it's below half of where the plate started.
+pub fn is_read_late(log: Log, stage: Size) -> Bool {
+  log.rows[0].kelvin[stage] is none and log.first_kelvin(stage) < log.first_kelvin(0) / 2.0
+}
+
 // Returns every row, with the temperatures of a fitted chain in place of the missing readings.
 pub fn filled_from(log: Log, times: [Size], stages: [Stage<F64>]) -> List<FullRow> {
   var rows = List<FullRow>()
