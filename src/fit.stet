@@ -240,7 +240,7 @@ fn search(log: Log, times: [Size], priors: [Prior], evidence: [Evidence]) -> Sol
 
   var best = best_of(found)
   if not (best.has_converged or best == first) {
-    best = try minimize(best.values, priors, logs => measure(log, times, logs, :whole_range))
+    best = try descend_on(:whole_range, log, times, priors, best.values, max_iterations)
   }
 
   for other in found { best.allow_for(other) }
@@ -297,8 +297,7 @@ fn is_confirmed(found: [Solution]) -> Bool {
 fn fit_from_knee(log: Log, times: [Size], priors: [Prior], stage: Size, knee: F64) -> Solution? {
   holding = holding_knee(priors, stage, knee)
   start = holding.map(prior => prior.center)
-  held =
-    try minimize(start, holding, logs => measure(log, times, logs, :warm_end), trial_iterations)
+  held = try descend_on(:warm_end, log, times, holding, start, trial_iterations)
   descend(log, times, priors, held.values, trial_iterations)
 }
 
@@ -319,7 +318,7 @@ fn fits_with_trial_knees(log: Log, times: [Size], priors: [Prior]) -> List<Solut
 
     // With no iterations, this only gives the held fit its cost under the true priors.
     fits += [0, trial_iterations].filter_map(limit => {
-      minimize(held.values, priors, logs => measure(log, times, logs, :whole_range), limit)
+      descend_on(:whole_range, log, times, priors, held.values, limit)
     })
   }
 
@@ -367,9 +366,24 @@ fn balanced_starts(
 
 // Goes downhill from `start`, for up to `limit` iterations on each scale.
 fn descend(log: Log, times: [Size], priors: [Prior], start: [F64], limit: Size) -> Solution? {
-  near = try minimize(start, priors, logs => measure(log, times, logs, :warm_end), limit)
-  end = try minimize(near.values, priors, logs => measure(log, times, logs, :whole_range), limit)
+  near = try descend_on(:warm_end, log, times, priors, start, limit)
+  end = try descend_on(:whole_range, log, times, priors, near.values, limit)
   Solution { ..end, iterations: near.iterations + end.iterations }
+}
+
+// A stage that's read late can trade heat with its neighbors along a narrow valley that bends.
+const late_corrections = 8
+
+fn descend_on(
+  scale: Scale,
+  log: Log,
+  times: [Size],
+  priors: [Prior],
+  start: [F64],
+  limit: Size,
+) -> Solution? {
+  corrections = if gaps.stages_read_late(log).is_empty() { 0 } else { late_corrections }
+  minimize(start, priors, logs => measure(log, times, logs, scale), limit, corrections)
 }
 
 // Compares the chain with the log, and differentiates each residual by every unknown.

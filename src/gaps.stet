@@ -62,6 +62,10 @@ fn has_hidden_fall(log: Log, stage: Size) -> Bool {
   false
 }
 
+pub fn stages_read_late(log: Log) -> List<Size> {
+  List.filled_by(log.names.size, stage => Size(stage)).filter(stage => is_read_late(log, stage))
+}
+
 // Whether a stage's readings only begin once it's below half of where the plate started.
 pub fn is_read_late(log: Log, stage: Size) -> Bool {
   log.rows[0].kelvin[stage] is none and log.first_kelvin(stage) < log.first_kelvin(0) / 2.0

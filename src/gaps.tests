@@ -24,5 +24,5 @@ test "a fall may be hidden at a log's start, in its middle or at its end" {
 
 test "a stage is read late if it's missing until it's below half of the plate's start" {
   run = log.parse("t,plate,late,soon,precooled\n0:00:00,300,,,80\n1:00:00,100,149,150,70")
-  expect [0, 1, 2, 3].filter(stage => is_read_late(run, Size(stage))) == [1]
+  expect stages_read_late(run) == [1]
 }

@@ -65,17 +65,18 @@ const negligible_gain = 1e-3
 const rounding_gain = 1e-8
 
 // `measure` returns none where the model can't be evaluated, and so does this if that's so at
-// `start`.
+// `start`. A step that goes uphill gets up to `corrections` more to bring it back down.
 pub fn minimize(
   start: [F64],
   priors: [Prior],
   measure: fn([F64]) -> Sums?,
   limit: Size = max_iterations,
+  corrections: Size = 0,
 ) -> Solution? {
   var best = try Point.of(start, try measure(start), priors)
   var damping = 1.0
   for iteration in 1..=limit {
-    trial = improved(best, damping, priors, measure)
+    trial = improved(best, damping, corrections, priors, measure)
     if trial is some(better) {
       // A heavily damped step is short, so its small gain doesn't show that the search is over.
       is_done = best.cost - better.cost < negligible_gain and damping <= 1.0
@@ -136,14 +137,35 @@ fn Point.solution(self, iterations: Size, has_converged: Bool) -> Solution {
   Solution { values: @values, spreads, cost: @cost, iterations, has_converged }
 }
 
-// Returns where one step leads, if the cost is lower there.
-fn improved(from: Point, damping: F64, priors: [Prior], measure: fn([F64]) -> Sums?) -> Point? {
+// A correction is damped this much more than its step, so it goes across a valley and not along it.
+const correction_damping = 100.0
+
+// Returns where one step leads, if the cost is lower there. In a narrow valley that bends, any long
+// step ends up on the side, and corrections take it back down further along.
+fn improved(
+  from: Point,
+  damping: F64,
+  corrections: Size,
+  priors: [Prior],
+  measure: fn([F64]) -> Sums?,
+) -> Point? {
+  var point = try stepped(from, damping, priors, measure)
+  for _ in 0..corrections {
+    if point.cost < from.cost { break }
+    corrected = try stepped(point, damping * correction_damping, priors, measure)
+    if corrected.cost >= point.cost { break }
+    point = corrected
+  }
+
+  if point.cost < from.cost { point } else { none }
+}
+
+fn stepped(from: Point, damping: F64, priors: [Prior], measure: fn([F64]) -> Sums?) -> Point? {
   step = solve(try cholesky(from.curvature, damping), from.gradient)
   if not step.all(move => move.abs() <= max_move) { return none }
 
   values = List.filled_by(step.size, i => from.values[i] - step[i])
-  point = try Point.of(values, try measure(values), priors)
-  if point.cost < from.cost { point } else { none }
+  Point.of(values, try measure(values), priors)
 }
 
 // Factors a symmetric matrix, with `damping` added to its diagonal. Both it and the factor are

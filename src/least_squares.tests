@@ -104,3 +104,21 @@ test "a solved system gives back its target" (seed: u64) {
 }
 
 expect cholesky([[1.0], [2.0, 1.0]], 0.0) is none
+
+// The valley follows y = x * x, and is lowest at (1, 1).
+fn bent_valley(values: [F64]) -> Sums {
+  var sums = Sums.new(2)
+  for _ in 0..50 {
+    sums.add(1000.0 * (values[1] - values[0] * values[0]), [-2000.0 * values[0], 1000.0])
+    sums.add(values[0] - 1.0, [1.0, 0.0])
+  }
+
+  sums
+}
+
+test "corrections get around a narrow bend where plain steps only creep" {
+  corrections = each(0, 8)
+  solution = minimize([-1.0, 1.0], [vague, vague], values => bent_valley(values), 40, corrections)
+    else panic("no solution")
+  expect solution.values.all(value => value.is_near(1.0, 1e-4)) == (corrections > 0)
+}
