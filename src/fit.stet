@@ -271,11 +271,19 @@ fn search_across_gaps(
   hidden = gaps.stages_with_hidden_falls(log)
   if hidden.is_empty() { return }
 
+  is_easy = is_confirmed(found)
+  if not is_easy and fit_from_slow_links(log, times, priors) is some(fit) { found.push(fit) }
+
   for _, knee in reverse trial_knees {
     for stage in hidden {
       if is_confirmed(found) { break }
       if fit_from_knee(log, times, priors, stage, knee) is some(fit) { found.push(fit) }
     }
+  }
+
+  for stage in gaps.stages_read_late(log) {
+    if is_easy and log.first_kelvin(stage) > early_kelvin { continue }
+    move_knee(log, times, priors, stage, edit found)
   }
 
   for _ in 0..max_refills {
@@ -301,8 +309,43 @@ fn fit_from_knee(log: Log, times: [Size], priors: [Prior], stage: Size, knee: F6
   descend(log, times, priors, held.values, trial_iterations)
 }
 
-const early_kelvin = 50.0  // By here, the plate's fall has shown its knee.
+const slow_link_ratio = 5.0
+
+// The lag of a stage that's read late is only a guess. From one that's far too short, the search
+// can end with that stage's heat put down to the others.
+fn fit_from_slow_links(log: Log, times: [Size], priors: [Prior]) -> Solution? {
+  late = gaps.stages_read_late(log)
+  if late.is_empty() { return none }
+
+  var start = priors.map(prior => prior.center)
+  for stage in late {
+    start[stage * values_per_stage + conductance_index] -= slow_link_ratio.ln()
+  }
+
+  descend(log, times, priors, start, trial_iterations)
+}
+
+const near_knee = 0.15  // in its logarithm
+const move_iterations = 20
+
+// A stage that's read late can almost swap knees with a neighbor, and every fresh
+// start may lead to the wrong pair. So this moves the best fit's knee, and then lets it go.
+fn move_knee(log: Log, times: [Size], priors: [Prior], stage: Size, edit found: List<Solution>) {
+  index = stage * values_per_stage + knee_index
+  for knee in trial_knees {
+    var start = best_of(found).values
+    if start[index].is_near(knee.ln(), near_knee) { continue }
+
+    start[index] = knee.ln()
+    holding = holding_knee(priors, stage, knee)
+    held = descend_on(:warm_end, log, times, holding, start, move_iterations) else continue
+    if descend(log, times, priors, held.values, move_iterations) is some(fit) { found.push(fit) }
+  }
+}
+
+const early_kelvin = 50.0  // By here, a stage's fall has shown its knee.
 const knee_index = 1
+const conductance_index = 2
 const trial_knees = [45.0, 65.0, 100.0, 150.0]
 const trial_iterations = 60
 

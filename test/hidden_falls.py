@@ -30,3 +30,13 @@ for stages, stage, limit, noise in [
 
     # The true moment lies within the minute before `ready`.
     assert ready - 1 <= predicted_minute(report) <= ready + 2, (ready, report)
+
+# Each of these needs one more start, from a slow link or from the best fit with a knee moved.
+for seed, hidden, limit, noise, every in [(5252, [2], 20, 0, 1), (5003, [3, 4], 20, 0.002, 1), (5084, [1], 10, 0, 1)]:
+    stages = drawn_fridge(random.Random(seed))
+    logged = rows = whole_run(stages)
+    for stage in hidden:
+        logged = zero_above(logged, stage, limit)
+    report = report_on(log_text(logged, [f"s{i}" for i in range(len(stages))], noise, every))
+    assert has_values(report, stages, 0.25 if noise else 0.01, may_be_marked=noise > 0), (stages, report)
+    assert ready_minute(rows) - 1 <= predicted_minute(report) <= ready_minute(rows) + 2, report
