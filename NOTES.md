@@ -10,7 +10,7 @@
 3. Every fitted capacity and conductance is positive.
 4. A timestamp is accepted only as hours, minutes and seconds, with minutes and seconds under 60, and means exactly that many seconds.
 5. A row whose time goes backwards is rejected, and the message names its line.
-6. If my fridge behaves like the chain, which moves in steps of 20 seconds, a whole run's log from room temperature gives me its values, even with knees far from copper's. If it doesn't, the residuals show that, except for a fridge that differs only by cooling smoothly: about 5 such runs in 100 have an unmarked value over 25% out, or 1 in 100 with 0.2% noise. A log that ends sooner may rest on an assumed floor: a heat leak may not show until the log levels off, and until then the values can be wrong with small residuals. A fit that begins with the plate at 80 K or below, after a precool or mid-run, may not settle the values, even unmarked ones, and I'm always warned of that. A log with missing readings may rest on an assumed start or floor in the same way. README.md gives the other limits.
+6. If my fridge behaves like the chain, which moves in steps of 20 seconds, a whole run's log from room temperature gives me its values, even with knees far from copper's. If it doesn't, the residuals show that, with two exceptions. Links that vary with temperature can leave unmarked values several times out, with no caution. And if a fridge differs only by cooling smoothly, about 5 runs in 100 have an unmarked value over 25% out, or 1 in 100 with 0.2% noise. A whole run with a thermometer that only reads when cold gets its time, and its values or a ~, apart from about 2 in 100. A log that ends sooner may rest on an assumed floor: a heat leak may not show until the log levels off, and until then the values can be wrong with small residuals. A fit that begins with the plate at 80 K or below, after a precool or mid-run, may not settle the values, even unmarked ones, and I'm always warned of that. A log with missing readings may rest on an assumed start or floor in the same way. README.md gives the other limits.
 7. If my log's fitted rows show that the plate has leveled off well above 4 K, I'm given no condensing time. "Well above" has no fixed limit: the fitted floor decides. That covers a fridge that has stopped, with every stage below 20 K and within 2% of where it was 20 minutes before. Nor am I given one if the plate is last read after `--until`, at 4 K or above, and the rows up to the file's end show that it has leveled off.
 8. A floor that was assumed never looks like one that was fitted.
 9. If the stage that's said not to settle has a fitted floor, and a stage below it has an assumed one, I'm warned.
