@@ -284,7 +284,7 @@ spec fn reads_cold(rows: [Row], from: Int) -> Bool {
 fn held_back(time: Size, fitted: [Sample], later: [Row], stage_count: Size) -> Prediction {
   claim if reads_cold(later, time) { result == :at(time) }
 
-  // Otherwise it moves to the first step from which they stay cold, unless one stage's end warm.
+  // Otherwise it moves to the first step from which they stay cold, unless a stage ends warm.
   claim if result is :at(held) {
     held >= time and reads_cold(later, held) and every step in fitted {
       if time <= step.time < held { not reads_cold(later, step.time) }

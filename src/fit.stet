@@ -271,6 +271,7 @@ fn search_across_gaps(
   hidden = gaps.stages_with_hidden_falls(log)
   if hidden.is_empty() { return }
 
+  // If the balance already agrees with the first search, the gaps have hidden little.
   is_easy = is_confirmed(found)
   if not is_easy and fit_from_slow_links(log, times, priors) is some(fit) { found.push(fit) }
 
@@ -328,8 +329,8 @@ fn fit_from_slow_links(log: Log, times: [Size], priors: [Prior]) -> Solution? {
 const near_knee = 0.15  // in its logarithm
 const move_iterations = 20
 
-// A stage that's read late can almost swap knees with a neighbor, and every fresh
-// start may lead to the wrong pair. So this moves the best fit's knee, and then lets it go.
+// A stage that's read late can almost swap knees with a neighbor, and every fresh start may lead to
+// the wrong pair. So this moves the best fit's knee, and then lets it go.
 fn move_knee(log: Log, times: [Size], priors: [Prior], stage: Size, edit found: List<Solution>) {
   index = stage * values_per_stage + knee_index
   for knee in trial_knees {
