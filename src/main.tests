@@ -474,3 +474,53 @@ test "the help gives every option" with scenarios {
     }
   })
 }
+
+test "--plate-capacity sets the scale" with scenarios {
+  expect_report("plate-capacity", "--plate-capacity 6200")
+}
+
+test "a spreadsheet's export is read from standard input" with scenarios {
+  with_tool(() => {
+    expect run_command("-", input: run_file("spreadsheet.csv"))
+      == CommandResult { stdout: run_file("spreadsheet.txt") }
+  })
+}
+
+test "each --missing adds a marker" with scenarios {
+  expect_report("two-markers", "--stages plate,still,mixing --missing OVL --missing -1")
+}
+
+test "a mixing chamber that stalls above 10 K leaves no condensing time" with scenarios {
+  expect_report("mixing-stall")
+}
+
+test "a backwards row is named even if a quoted cell takes in a later row" with scenarios {
+  input = run_file("backwards-before-ditto.csv")
+  with_tool(() => {
+    expect run_command("--stages plate,still,mixing", input: input)
+      == refusal(1, "line 10: the time goes backwards, from 0:40:00 to 0:35:00")
+  })
+}
+
+test "a cell with only spaces before its quote is refused" with scenarios {
+  with_tool(() => {
+    expect run_command("--stages plate,still,mixing", input: run_file("space-before-quote.csv"))
+      == refusal(1, "line 6: an unquoted cell contains a quote")
+  })
+}
+
+test "a timestamp with 60 minutes is refused with its line" with scenarios {
+  with_tool(() => {
+    expect run_command("", input: run_file("sixty-minutes.csv")) == refusal(
+      1,
+      "line 15: the time 0:60:00 isn't hours:minutes:seconds, with minutes and seconds under 60",
+    )
+  })
+}
+
+test "a log with nine stages is refused" with scenarios {
+  with_tool(() => {
+    expect run_command("", input: run_file("nine-stages.csv"))
+      == refusal(1, "line 1: there are more than 8 stages")
+  })
+}
