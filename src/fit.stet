@@ -1,6 +1,4 @@
 // Fits a chain of stages to a log.
-//
-// The unknowns are the logarithms of the stages' values, so the search can't make one negative.
 import extra/dual { Dual }
 import ./balance
 import ./chain { Stage }
@@ -9,6 +7,7 @@ import ./gaps { FullRow }
 import ./least_squares { Prior, Solution, Sums, max_iterations, minimize }
 import ./log { Log, max_stages }
 import ./timestamp { Seconds }
+import ./unknowns { Field, index_of, stages_of, values_per_stage }
 
 pub type Fit {
   pub readonly stages: List<Stage<F64>>,
@@ -29,7 +28,6 @@ pub table Problem | message: LogLine {
 // A stage doesn't have real readings at six different times.
 pub data TooFewReadings { name: Text }
 
-const values_per_stage = 5
 const max_unknowns = values_per_stage * max_stages
 
 // Temperatures only show the ratios of capacities and conductances, so `plate_capacity`, in J/K at
@@ -81,7 +79,7 @@ pub fn to_log(log: Log, plate_capacity: F64) -> Fit {
     solution.allow_for(drained)
   }
 
-  stages = stages_of(solution.values.map(value => value.exp()))
+  stages = unknowns.to_stages(solution.values)
   if not stages.all(stage => stage.capacity > 0.0 and stage.conductance > 0.0) {
     fail Problem.out_of_range  // An exponential has underflowed.
   }
@@ -114,42 +112,29 @@ fn times_read(log: Log, stage: Size) -> Size {
   log.readings(stage).chunks_by(reading => reading.time).size
 }
 
-fn stages_of<T: Float>(values: [T]) -> List<Stage<T>> {
-  List.filled_by(values.size / values_per_stage, i => {
-    own = values[i * values_per_stage..]
-    Stage { capacity: own[0], knee: own[1], conductance: own[2], floor: own[3], start: own[4] }
-  })
-}
-
-fn values_of(stages: [Stage<F64>]) -> List<F64> {
-  stages.flat_map(stage => [
-    stage.capacity,
-    stage.knee,
-    stage.conductance,
-    stage.floor,
-    stage.start,
-  ])
-}
-
 const copper_knee = 65.0
 const usual_floor = 3.0
 const assumed_spread = 0.001
 
-// Returns the priors on the logarithms, in the order that `stages_of` reads them.
+// Returns the prior on each unknown.
 fn priors(log: Log, plate_capacity: F64, evidence: [Evidence]) -> List<Prior> {
   var priors = List<Prior>()
-  for i in 0..log.names.size {
-    capacity_behind_link = plate_capacity * F64(log.names.size - i)
-    priors.extend([
-      Prior { center: plate_capacity.ln(), spread: 2.0 },
-      Prior { center: copper_knee.ln(), spread: 1.0 },
-      Prior { center: (capacity_behind_link / rough_lag(log, i)).ln(), spread: 3.0 },
-      floor_prior(log, i, evidence[i]),
-      start_prior(log, i),
-    ])
+  for stage in 0..log.names.size {
+    priors += Field.all.map(field => match field {
+      :capacity => Prior { center: plate_capacity.ln(), spread: 2.0 }
+      :knee => Prior { center: copper_knee.ln(), spread: 1.0 }
+      :conductance => conductance_prior(log, stage, plate_capacity)
+      :floor => floor_prior(log, stage, evidence[stage])
+      :start => start_prior(log, stage)
+    })
   }
 
   priors
+}
+
+fn conductance_prior(log: Log, stage: Size, plate_capacity: F64) -> Prior {
+  capacity_behind_link = plate_capacity * F64(log.names.size - stage)
+  Prior { center: (capacity_behind_link / rough_lag(log, stage)).ln(), spread: 3.0 }
 }
 
 // A floor that's left free soaks up the model's errors at the warm end, and then decides whether
@@ -289,7 +274,7 @@ fn search_across_gaps(
 
   for _ in 0..max_refills {
     best = best_of(found)
-    stages = stages_of(best.values.map(value => value.exp()))
+    stages = unknowns.to_stages(best.values)
     rows = gaps.filled_from(log, times, stages) catch chain.Diverged(_) { return }
     starts = balanced_starts(log, rows, priors.map(prior => prior.center), evidence)
     found += starts.filter_map(start => descend(log, times, priors, start, trial_iterations))
@@ -319,9 +304,7 @@ fn fit_from_slow_links(log: Log, times: [Size], priors: [Prior]) -> Solution? {
   if late.is_empty() { return none }
 
   var start = priors.map(prior => prior.center)
-  for stage in late {
-    start[stage * values_per_stage + conductance_index] -= slow_link_ratio.ln()
-  }
+  for stage in late { start[index_of(stage, :conductance)] -= slow_link_ratio.ln() }
 
   descend(log, times, priors, start, trial_iterations)
 }
@@ -332,7 +315,7 @@ const move_iterations = 20
 // A stage that's read late can almost swap knees with a neighbor, and every fresh start may lead to
 // the wrong pair. So this moves the best fit's knee, and then lets it go.
 fn move_knee(log: Log, times: [Size], priors: [Prior], stage: Size, edit found: List<Solution>) {
-  index = stage * values_per_stage + knee_index
+  index = index_of(stage, :knee)
   for knee in trial_knees {
     var start = best_of(found).values
     if start[index].is_near(knee.ln(), near_knee) { continue }
@@ -345,8 +328,6 @@ fn move_knee(log: Log, times: [Size], priors: [Prior], stage: Size, edit found: 
 }
 
 const early_kelvin = 50.0  // By here, a stage's fall has shown its knee.
-const knee_index = 1
-const conductance_index = 2
 const trial_knees = [45.0, 65.0, 100.0, 150.0]
 const trial_iterations = 60
 
@@ -371,7 +352,7 @@ fn fits_with_trial_knees(log: Log, times: [Size], priors: [Prior]) -> List<Solut
 
 fn holding_knee(priors: [Prior], stage: Size, knee: F64) -> List<Prior> {
   var holding = copy priors
-  holding[stage * values_per_stage + knee_index] = Prior { center: knee.ln(), spread: 0.001 }
+  holding[index_of(stage, :knee)] = Prior { center: knee.ln(), spread: 0.001 }
   holding
 }
 
@@ -398,14 +379,14 @@ fn balanced_starts(
   centers: [F64],
   evidence: [Evidence],
 ) -> List<List<F64>> {
-  var usual = stages_of(centers.map(center => center.exp()))
+  var usual = unknowns.to_stages(centers)
 
   // The balance needs good floors, and a run may end too soon after its last fall to level off.
   if not evidence.has(:still_warm) {
     for i, edit stage in usual { stage.floor = log.last_kelvin(i) }
   }
 
-  balance.estimates(rows, usual).map(stages => values_of(stages).map(value => value.ln()))
+  balance.estimates(rows, usual).map(stages => unknowns.from_stages(stages))
 }
 
 // Goes downhill from `start`, for up to `limit` iterations on each scale.

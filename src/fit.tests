@@ -2,6 +2,7 @@ import random
 import ./condensing
 import ./plain_chain
 import ./fridges { drawn_fridge, exact_log, hour, leaky_fridge, log_text, small_fridge }
+import ./unknowns { values_of }
 
 fn expect_near(found: [Stage<F64>], truth: [Stage<F64>], share: F64) {
   values = values_of(found)
@@ -181,7 +182,7 @@ test "the plate's capacity scales the capacities and conductances, and nothing e
 }
 
 test "the duals' derivatives match finite differences" {
-  logs = values_of(small_fridge()).map(value => value.ln())
+  logs = unknowns.from_stages(small_fridge())
   times: List<Size> = [hour, 3 * hour + 7, 4 * hour, 7 * hour]
   var exact = List<List<Dual<F64, 15>>>()
   chain.sample(stages_of(variables<15>(logs)), times, (_, at) => exact.push(copy at.kelvin[..3]))
@@ -191,7 +192,7 @@ test "the duals' derivatives match finite differences" {
     for nudge in [-1e-6, 1e-6] {
       var nudged = copy logs
       nudged[unknown] += nudge
-      chain.sample(stages_of(nudged.map(value => value.exp())), times, (index, at) => {
+      chain.sample(unknowns.to_stages(nudged), times, (index, at) => {
         for i in 0..3 { slopes[index][i] += at.kelvin[i] / (2.0 * nudge) }
       })
     }
