@@ -2,7 +2,7 @@
 import extra/dual { Dual }
 import ./balance
 import ./chain { Stage }
-import ./floors { Evidence, reading_spread }
+import ./floors { Evidence }
 import ./gaps { FullRow }
 import ./least_squares { Prior, Solution, Sums, max_iterations, minimize }
 import ./log { Log, max_stages }
@@ -114,6 +114,7 @@ fn times_read(log: Log, stage: Size) -> Size {
 
 const copper_knee = 65.0
 const usual_floor = 3.0
+const reading_spread = 0.02  // how far off one reading may be, as a share of it
 const assumed_spread = 0.001
 
 // Returns the prior on each unknown.
