@@ -1,13 +1,14 @@
 // Fits a chain of stages to a log.
-import extra/dual { Dual }
 import ./balance
 import ./chain { Stage }
 import ./floors { Evidence }
 import ./gaps { FullRow }
-import ./least_squares { Prior, Solution, Sums, max_iterations, minimize }
-import ./log { Log, max_stages }
+import ./least_squares { Prior, Solution, max_iterations, minimize }
+import ./log { Log }
+import ./misfit { Scale }
+import ./priors
 import ./timestamp { Seconds }
-import ./unknowns { Field, index_of, stages_of, values_per_stage }
+import ./unknowns { index_of, stages_of, values_per_stage }
 
 pub type Fit {
   pub readonly stages: List<Stage<F64>>,
@@ -27,8 +28,6 @@ pub table Problem | message: LogLine {
 
 // A stage doesn't have real readings at six different times.
 pub data TooFewReadings { name: Text }
-
-const max_unknowns = values_per_stage * max_stages
 
 // Temperatures only show the ratios of capacities and conductances, so `plate_capacity`, in J/K at
 // room temperature, sets their scale.
@@ -71,11 +70,10 @@ pub fn to_log(log: Log, plate_capacity: F64) -> Fit {
 
   if not floors.has_cooled(log.readings(0)) { fail Problem.no_cooling }
 
-  times = log.rows.map(row => Size(row.time - log.rows[0].time))
   evidence = List.filled_by(log.names.size, i => floors.evidence_of(log.rows, i))
-  var solution = search(log, times, priors(log, plate_capacity, evidence), evidence)
+  var solution = search(log, priors.for_log(log, plate_capacity, evidence), evidence)
     else fail Problem.out_of_range
-  if fit_without_stalls(log, times, plate_capacity, evidence) is some(drained) {
+  if fit_without_stalls(log, plate_capacity, evidence) is some(drained) {
     solution.allow_for(drained)
   }
 
@@ -84,7 +82,7 @@ pub fn to_log(log: Log, plate_capacity: F64) -> Fit {
     fail Problem.out_of_range  // An exponential has underflowed.
   }
 
-  residuals = residuals_of(stages, log, times) catch _ { fail Problem.out_of_range }
+  residuals = misfit.residuals(log, stages) catch _ { fail Problem.out_of_range }
   Fit {
     stages,
     spreads: stages_of(solution.spreads),
@@ -112,102 +110,15 @@ fn times_read(log: Log, stage: Size) -> Size {
   log.readings(stage).chunks_by(reading => reading.time).size
 }
 
-const copper_knee = 65.0
-const usual_floor = 3.0
-const reading_spread = 0.02  // how far off one reading may be, as a share of it
-const assumed_spread = 0.001
-
-// Returns the prior on each unknown.
-fn priors(log: Log, plate_capacity: F64, evidence: [Evidence]) -> List<Prior> {
-  var priors = List<Prior>()
-  for stage in 0..log.names.size {
-    priors += Field.all.map(field => match field {
-      :capacity => Prior { center: plate_capacity.ln(), spread: 2.0 }
-      :knee => Prior { center: copper_knee.ln(), spread: 1.0 }
-      :conductance => conductance_prior(log, stage, plate_capacity)
-      :floor => floor_prior(log, stage, evidence[stage])
-      :start => start_prior(log, stage)
-    })
-  }
-
-  priors
-}
-
-fn conductance_prior(log: Log, stage: Size, plate_capacity: F64) -> Prior {
-  capacity_behind_link = plate_capacity * F64(log.names.size - stage)
-  Prior { center: (capacity_behind_link / rough_lag(log, stage)).ln(), spread: 3.0 }
-}
-
-// A floor that's left free soaks up the model's errors at the warm end, and then decides whether
-// the fridge ever gets cold. So it's only free once the log comes near it.
-fn floor_prior(log: Log, stage: Size, evidence: Evidence) -> Prior {
-  // A stage that started below its floor could drag a neighbor under absolute zero.
-  guess = min(usual_floor, min(log.first_kelvin(stage), log.last_kelvin(stage)))
-  match evidence {
-    :leveled_off(level) => Prior { center: level.ln(), spread: reading_spread }
-    :nearly_cold => Prior { center: guess.ln(), spread: 0.2 }
-    :still_warm => Prior { center: guess.ln(), spread: assumed_spread }
-  }
-}
-
-fn start_prior(log: Log, stage: Size) -> Prior {
-  if log.rows[0].kelvin[stage] is some(start) {
-    return Prior { center: start.ln(), spread: reading_spread }
-  }
-
-  Prior { center: max(log.first_kelvin(stage), log.first_kelvin(0)).ln(), spread: assumed_spread }
-}
-
-// Estimates how many seconds a stage trails the one above it, from the first half of its fall.
-// This only has to be near enough for the search to start from, even if the stage hardly moves.
-fn rough_lag(log: Log, stage: Size) -> F64 {
-  own = min(stage, 1)  // The rows hold this stage, after the one above it if there is one.
-  rows = gaps.bridged(log, stage - own, stage)
-
-  // Unless both stages are read together while they're warm, the plate's lag stands in. A cold
-  // stage holds so little heat that it hardly trails at all.
-  if stage > 0
-      and (rows.size < 2 or gaps.is_read_late(log, stage - 1) or gaps.is_read_late(log, stage)) {
-    return rough_lag(log, 0)
-  }
-
-  var area = 0.0, fall = 0.0
-  for i in 1..rows.size {
-    row = rows[i]
-    start = rows[0].kelvin[own]
-    above = if stage == 0 { usual_floor } else { row.kelvin[0] }
-    area += (row.kelvin[own] - above) * F64(row.elapsed - rows[i - 1].elapsed)
-    fall = start - row.kelvin[own]
-    if fall > start / 2.0 { break }
-  }
-
-  max(area / max(fall, 0.1), 60.0)
-}
-
-// How temperatures are compared.
-type Scale =
-  // Flat at the cold end. A stage's last fall takes only minutes, and a search that has to keep
-  // those rows lined up can only creep.
-  | warm_end
-  // Here 1 K at room temperature counts about the same as 0.15 K at 4 K.
-  | whole_range
-
-fn scaled<T: Float>(kelvin: T, scale: Scale) -> T {
-  match scale {
-    :warm_end => (kelvin * kelvin + copper_knee * copper_knee).sqrt()
-    :whole_range => (kelvin + usual_floor).sqrt()
-  }
-}
-
 // A smaller gain in cost than this is only a different spot in the same valley.
 const clear_gain = 0.1
 
 // Searches from the priors and from the heat balance, and keeps the best fit. The balance finds
 // the right valley when the fridge is like the chain, and the priors serve when it isn't. The
 // spreads allow for every other fit that's about as good.
-fn search(log: Log, times: [Size], priors: [Prior], evidence: [Evidence]) -> Solution? {
+fn search(log: Log, priors: [Prior], evidence: [Evidence]) -> Solution? {
   centers = priors.map(prior => prior.center)
-  first = try descend(log, times, priors, centers, max_iterations)
+  first = try descend(log, priors, centers, max_iterations)
   starts = balanced_starts(log, gaps.bridged(log, 0, log.names.size - 1), centers, evidence)
 
   // A poor start can creep for hundreds of steps. So these share a budget that's in proportion to
@@ -215,18 +126,18 @@ fn search(log: Log, times: [Size], priors: [Prior], evidence: [Evidence]) -> Sol
   var found: List<Solution> = [first]
   for start in starts {
     limit = (first.iterations / (2 * starts.size)).clamp(2, max_iterations)
-    if descend(log, times, priors, start, limit) is some(other) { found.push(other) }
+    if descend(log, priors, start, limit) is some(other) { found.push(other) }
   }
 
   if evidence[0] is :still_warm and log.last_kelvin(0) > early_kelvin {
-    found += fits_with_trial_knees(log, times, priors)
+    found += fits_with_trial_knees(log, priors)
   }
 
-  search_across_gaps(log, times, priors, evidence, edit found)
+  search_across_gaps(log, priors, evidence, edit found)
 
   var best = best_of(found)
   if not (best.has_converged or best == first) {
-    best = try descend_on(:whole_range, log, times, priors, best.values, max_iterations)
+    best = try descend_on(:whole_range, log, priors, best.values, max_iterations)
   }
 
   for other in found { best.allow_for(other) }
@@ -247,38 +158,32 @@ const max_refills = 4
 // Adds more fits if missing readings hide much of a stage's fall. The balance can't tell that
 // stage's knee then, so several are tried. It has also lost those rows for every other stage, so
 // it's run again with the gaps filled from the best fit, for as long as that finds a better one.
-fn search_across_gaps(
-  log: Log,
-  times: [Size],
-  priors: [Prior],
-  evidence: [Evidence],
-  edit found: List<Solution>,
-) {
+fn search_across_gaps(log: Log, priors: [Prior], evidence: [Evidence], edit found: List<Solution>) {
   hidden = gaps.stages_with_hidden_falls(log)
   if hidden.is_empty() { return }
 
   // If the balance already agrees with the first search, the gaps have hidden little.
   is_easy = is_confirmed(found)
-  if not is_easy and fit_from_slow_links(log, times, priors) is some(fit) { found.push(fit) }
+  if not is_easy and fit_from_slow_links(log, priors) is some(fit) { found.push(fit) }
 
   for _, knee in reverse trial_knees {
     for stage in hidden {
       if is_confirmed(found) { break }
-      if fit_from_knee(log, times, priors, stage, knee) is some(fit) { found.push(fit) }
+      if fit_from_knee(log, priors, stage, knee) is some(fit) { found.push(fit) }
     }
   }
 
   for stage in gaps.stages_read_late(log) {
     if is_easy and log.first_kelvin(stage) > early_kelvin { continue }
-    move_knee(log, times, priors, stage, edit found)
+    move_knee(log, priors, stage, edit found)
   }
 
   for _ in 0..max_refills {
     best = best_of(found)
     stages = unknowns.to_stages(best.values)
-    rows = gaps.filled_from(log, times, stages) catch chain.Diverged(_) { return }
+    rows = gaps.filled_from(log, stages) catch chain.Diverged(_) { return }
     starts = balanced_starts(log, rows, priors.map(prior => prior.center), evidence)
-    found += starts.filter_map(start => descend(log, times, priors, start, trial_iterations))
+    found += starts.filter_map(start => descend(log, priors, start, trial_iterations))
     if best_of(found).cost == best.cost { return }
   }
 }
@@ -289,25 +194,25 @@ fn is_confirmed(found: [Solution]) -> Bool {
   found.count(fit => fit.cost < best.cost + clear_gain) >= 2
 }
 
-fn fit_from_knee(log: Log, times: [Size], priors: [Prior], stage: Size, knee: F64) -> Solution? {
+fn fit_from_knee(log: Log, priors: [Prior], stage: Size, knee: F64) -> Solution? {
   holding = holding_knee(priors, stage, knee)
   start = holding.map(prior => prior.center)
-  held = try descend_on(:warm_end, log, times, holding, start, trial_iterations)
-  descend(log, times, priors, held.values, trial_iterations)
+  held = try descend_on(:warm_end, log, holding, start, trial_iterations)
+  descend(log, priors, held.values, trial_iterations)
 }
 
 const slow_link_ratio = 5.0
 
 // The lag of a stage that's read late is only a guess. From one that's far too short, the search
 // can end with that stage's heat put down to the others.
-fn fit_from_slow_links(log: Log, times: [Size], priors: [Prior]) -> Solution? {
+fn fit_from_slow_links(log: Log, priors: [Prior]) -> Solution? {
   late = gaps.stages_read_late(log)
   if late.is_empty() { return none }
 
   var start = priors.map(prior => prior.center)
   for stage in late { start[index_of(stage, :conductance)] -= slow_link_ratio.ln() }
 
-  descend(log, times, priors, start, trial_iterations)
+  descend(log, priors, start, trial_iterations)
 }
 
 const near_knee = 0.15  // in its logarithm
@@ -315,7 +220,7 @@ const move_iterations = 20
 
 // A stage that's read late can almost swap knees with a neighbor, and every fresh start may lead to
 // the wrong pair. So this moves the best fit's knee, and then lets it go.
-fn move_knee(log: Log, times: [Size], priors: [Prior], stage: Size, edit found: List<Solution>) {
+fn move_knee(log: Log, priors: [Prior], stage: Size, edit found: List<Solution>) {
   index = index_of(stage, :knee)
   for knee in trial_knees {
     var start = best_of(found).values
@@ -323,8 +228,8 @@ fn move_knee(log: Log, times: [Size], priors: [Prior], stage: Size, edit found: 
 
     start[index] = knee.ln()
     holding = holding_knee(priors, stage, knee)
-    held = descend_on(:warm_end, log, times, holding, start, move_iterations) else continue
-    if descend(log, times, priors, held.values, move_iterations) is some(fit) { found.push(fit) }
+    held = descend_on(:warm_end, log, holding, start, move_iterations) else continue
+    if descend(log, priors, held.values, move_iterations) is some(fit) { found.push(fit) }
   }
 }
 
@@ -335,16 +240,16 @@ const trial_iterations = 60
 // Early in a run, a higher knee on the plate with more heat from below makes almost the same curve,
 // and the lowest stage hasn't cooled enough for the balance. So this fits the rest around each
 // trial knee, and returns both that fit and where it leads once the knee is let go.
-fn fits_with_trial_knees(log: Log, times: [Size], priors: [Prior]) -> List<Solution> {
+fn fits_with_trial_knees(log: Log, priors: [Prior]) -> List<Solution> {
   var fits = List<Solution>()
   for knee in trial_knees {
     holding = holding_knee(priors, 0, knee)
     start = holding.map(prior => prior.center)
-    held = descend(log, times, holding, start, trial_iterations) else continue
+    held = descend(log, holding, start, trial_iterations) else continue
 
     // With no iterations, this only gives the held fit its cost under the true priors.
     fits += [0, trial_iterations].filter_map(limit => {
-      descend_on(:whole_range, log, times, priors, held.values, limit)
+      descend_on(:whole_range, log, priors, held.values, limit)
     })
   }
 
@@ -360,18 +265,13 @@ fn holding_knee(priors: [Prior], stage: Size, knee: F64) -> List<Prior> {
 // A stage that looks stalled may only be held up by a warm one that drains into it, and then the
 // values are quite different. If that could be so, this fits the log with floors near the usual
 // one.
-fn fit_without_stalls(
-  log: Log,
-  times: [Size],
-  plate_capacity: F64,
-  evidence: [Evidence],
-) -> Solution? {
+fn fit_without_stalls(log: Log, plate_capacity: F64, evidence: [Evidence]) -> Solution? {
   if not (evidence.has(:still_warm) and evidence.any(shown => shown is :leveled_off(_))) {
     return none
   }
 
   unstalled = evidence.map(shown => if shown is :leveled_off(_) { :nearly_cold } else { shown })
-  search(log, times, priors(log, plate_capacity, unstalled), unstalled)
+  search(log, priors.for_log(log, plate_capacity, unstalled), unstalled)
 }
 
 fn balanced_starts(
@@ -391,70 +291,16 @@ fn balanced_starts(
 }
 
 // Goes downhill from `start`, for up to `limit` iterations on each scale.
-fn descend(log: Log, times: [Size], priors: [Prior], start: [F64], limit: Size) -> Solution? {
-  near = try descend_on(:warm_end, log, times, priors, start, limit)
-  end = try descend_on(:whole_range, log, times, priors, near.values, limit)
+fn descend(log: Log, priors: [Prior], start: [F64], limit: Size) -> Solution? {
+  near = try descend_on(:warm_end, log, priors, start, limit)
+  end = try descend_on(:whole_range, log, priors, near.values, limit)
   Solution { ..end, iterations: near.iterations + end.iterations }
 }
 
 // A stage that's read late can trade heat with its neighbors along a narrow valley that bends.
 const late_corrections = 8
 
-fn descend_on(
-  scale: Scale,
-  log: Log,
-  times: [Size],
-  priors: [Prior],
-  start: [F64],
-  limit: Size,
-) -> Solution? {
+fn descend_on(scale: Scale, log: Log, priors: [Prior], start: [F64], limit: Size) -> Solution? {
   corrections = if gaps.stages_read_late(log).is_empty() { 0 } else { late_corrections }
-  minimize(start, priors, logs => measure(log, times, logs, scale), limit, corrections)
-}
-
-// Compares the chain with the log, and differentiates each residual by every unknown.
-fn measure(log: Log, times: [Size], logs: [F64], scale: Scale) -> Sums? {
-  // Nearly all of the time goes on derivatives, so a short chain carries no more than it needs.
-  match logs.size / values_per_stage {
-    1..=3 => measure_with<15>(log, times, logs, scale)
-    4 => measure_with<20>(log, times, logs, scale)
-    5 => measure_with<25>(log, times, logs, scale)
-    else => measure_with<max_unknowns>(log, times, logs, scale)
-  }
-}
-
-fn measure_with<n>(log: Log, times: [Size], logs: [F64], scale: Scale) -> Sums? {
-  var sums = Sums.new(logs.size)
-  chain.sample(stages_of(variables<n>(logs)), times, (index, temperatures) => {
-    for i, reading in log.rows[index].kelvin {
-      logged = reading else continue
-      residual = scaled(temperatures.kelvin[i], scale) - scaled(logged, scale)
-      sums.add(residual.v, residual.d[..logs.size])
-    }
-  }) catch chain.Diverged(_) {
-    return none
-  }
-
-  sums
-}
-
-// Returns the value behind each logarithm. The first is the plate's capacity, which is given no
-// derivative, so that the search leaves it alone.
-fn variables<n>(logs: [F64]) -> List<Dual<F64, n>> {
-  List.filled_by(logs.size, i => {
-    var variable = Dual<F64, n>(logs[i])
-    if i > 0 { variable.d[i] = 1.0 }
-    variable.exp()
-  })
-}
-
-fn residuals_of(stages: [Stage<F64>], log: Log, times: [Size]) -> List<F64> {
-  var squares = List.filled(stages.size, 0.0)
-  chain.sample(stages, times, (index, temperatures) => {
-    for i, reading in log.rows[index].kelvin {
-      if reading is some(logged) { squares[i] += (temperatures.kelvin[i] - logged).powi(2) }
-    }
-  })
-
-  List.filled_by(stages.size, i => (squares[i] / F64(log.readings(i).size)).sqrt())
+  minimize(start, priors, logs => misfit.measure(log, logs, scale), limit, corrections)
 }

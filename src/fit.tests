@@ -181,37 +181,6 @@ test "the plate's capacity scales the capacities and conductances, and nothing e
   expect_near(fit.stages, scaled_down, 1e-4)
 }
 
-test "the duals' derivatives match finite differences" {
-  logs = unknowns.from_stages(small_fridge())
-  times: List<Size> = [hour, 3 * hour + 7, 4 * hour, 7 * hour]
-  var exact = List<List<Dual<F64, 15>>>()
-  chain.sample(stages_of(variables<15>(logs)), times, (_, at) => exact.push(copy at.kelvin[..3]))
-
-  for unknown in 1..logs.size {
-    var slopes = List.filled(times.size, [0.0; 3])
-    for nudge in [-1e-6, 1e-6] {
-      var nudged = copy logs
-      nudged[unknown] += nudge
-      chain.sample(unknowns.to_stages(nudged), times, (index, at) => {
-        for i in 0..3 { slopes[index][i] += at.kelvin[i] / (2.0 * nudge) }
-      })
-    }
-
-    for index, row in exact {
-      for i, kelvin in row { expect kelvin.d[unknown].is_near(slopes[index][i], 1e-4) }
-    }
-  }
-}
-
-test "carrying fewer derivatives changes no sum, however long the chain is" {
-  stages = List.filled(each(1..=max_stages), small_fridge()[0])
-  run = exact_log(stages, 1500)
-  times = run.rows.map(row => Size(row.time))
-  logs = values_of(stages).map(value => value.ln() + 0.01)
-  expect measure(run, times, logs, :whole_range)
-    == measure_with<max_unknowns>(run, times, logs, :whole_range)
-}
-
 test "a log with nothing to fit is refused" {
   expect to_log(log.parse("time,plate"), 4000.0) fails Problem.too_short
   expect to_log(exact_log(small_fridge(), 4 * 300), 4000.0) fails Problem.too_short
@@ -467,13 +436,4 @@ test "two stages that are never read over the same stretch can be fitted" {
   }, 60)
 
   expect_near(to_log(log.parse(text), 4000.0).stages, stages, 1e-3)
-}
-
-test "a link to a stage that's only read when cold isn't taken for a quick one" {
-  late = each(1, 2)
-  run = log.parse(log_text(small_fridge(), 8 * hour, (stage, kelvin) => {
-    if stage == late and kelvin >= 10.0 { 0.0 } else { kelvin }
-  }))
-
-  for stage in 1..3 { expect 0.5 < rough_lag(run, stage) / F64(hour) < 2.0 }
 }

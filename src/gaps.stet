@@ -72,7 +72,8 @@ pub fn is_read_late(log: Log, stage: Size) -> Bool {
 }
 
 // Returns every row, with the temperatures of a fitted chain in place of the missing readings.
-pub fn filled_from(log: Log, times: [Size], stages: [Stage<F64>]) -> List<FullRow> {
+pub fn filled_from(log: Log, stages: [Stage<F64>]) -> List<FullRow> {
+  times = log.elapsed_times()
   var rows = List<FullRow>()
   chain.sample(stages, times, (index, fitted) => {
     kelvin = List.filled_by(stages.size, i => log.rows[index].kelvin[i] else fitted.kelvin[i])

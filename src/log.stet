@@ -261,6 +261,9 @@ pub fn Log.split_after(self, until: Seconds) -> (Log, List<Row>) {
 // The time of the file's last row, given the rows that were split off.
 pub fn Log.end(self, later: [Row]) -> Seconds { later.last()?.time else @rows[@rows.size - 1].time }
 
+// Returns how many seconds after the first row each row is.
+pub fn Log.elapsed_times(self) -> List<Size> { @rows.map(row => Size(row.time - @rows[0].time)) }
+
 pub fn Log.readings(self, stage: Size) -> List<Reading> { readings_in(@rows, stage) }
 
 pub fn readings_in(rows: [Row], stage: Size) -> List<Reading> {
