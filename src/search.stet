@@ -89,7 +89,7 @@ fn Search.is_confirmed(self) -> Bool {
 fn Search.finished(self) -> Solution? {
   var best = @best()
   if not (best.has_converged or best == @found[0]) {
-    best = try descend_on(:whole_range, @log, @priors, best.values, max_iterations)
+    best = try descend(@log, @priors, best.values, max_iterations, [:whole_range])
   }
 
   for other in @found { best.allow_for(other) }
@@ -99,8 +99,8 @@ fn Search.finished(self) -> Solution? {
 // A poor start can creep for hundreds of steps, so a trial gets few.
 const trial_iterations = 60
 
-fn Search.try_from(edit self, start: [F64], limit: Size) {
-  if descend(@log, @priors, start, limit) is some(fit) { @found.push(fit) }
+fn Search.try_from(edit self, start: [F64], limit: Size, scales: [Scale] = both_scales) {
+  if descend(@log, @priors, start, limit, scales) is some(fit) { @found.push(fit) }
 }
 
 // These run for every log, so they share a budget that's in proportion to the first search.
@@ -153,18 +153,7 @@ const trial_knees = [45.0, 65.0, 100.0, 150.0]
 // Early in a run, a higher knee on the plate with more heat from below makes almost the same curve,
 // and the lowest stage hasn't cooled enough for the balance.
 fn Search.try_plate_knees(edit self) {
-  for knee in trial_knees {
-    holding = holding_knee(@priors, 0, knee)
-    start = holding.map(prior => prior.center)
-    held = descend(@log, holding, start, trial_iterations) else continue
-
-    // With no iterations, this only gives the held fit its cost under the true priors.
-    for limit in [0, trial_iterations] {
-      if descend_on(:whole_range, @log, @priors, held.values, limit) is some(fit) {
-        @found.push(fit)
-      }
-    }
-  }
+  for knee in trial_knees { @try_knee(:plate, @usual_fridge(), 0, knee) }
 }
 
 // The balance can't tell the knee of a stage whose fall is hidden.
@@ -172,48 +161,63 @@ fn Search.try_hidden_knees(edit self, hidden: [Size]) {
   for _, knee in reverse trial_knees {
     for stage in hidden {
       if @is_confirmed() { return }
-      holding = holding_knee(@priors, stage, knee)
-      start = holding.map(prior => prior.center)
-      held = descend_on(:warm_end, @log, holding, start, trial_iterations) else continue
-      @try_from(held.values, trial_iterations)
+      @try_knee(:hidden, @usual_fridge(), stage, knee)
     }
   }
 }
 
 const near_knee = 0.15  // in its logarithm
-const move_iterations = 20
 
 // A stage that's read late can almost swap knees with a neighbor, and every fresh start may lead to
 // the wrong pair. So this starts from the best fit.
 fn Search.try_moving_knee(edit self, stage: Size) {
   for knee in trial_knees {
-    var start = @best().values
-    if start[index_of(stage, :knee)].is_near(knee.ln(), near_knee) { continue }
-
-    start[index_of(stage, :knee)] = knee.ln()
-    holding = holding_knee(@priors, stage, knee)
-    held = descend_on(:warm_end, @log, holding, start, move_iterations) else continue
-    @try_from(held.values, move_iterations)
+    best = @best().values
+    if not best[index_of(stage, :knee)].is_near(knee.ln(), near_knee) {
+      @try_knee(:moved, best, stage, knee)
+    }
   }
 }
 
-fn holding_knee(priors: [Prior], stage: Size, knee: F64) -> List<Prior> {
-  var holding = copy priors
-  holding[index_of(stage, :knee)] = Prior { center: knee.ln(), spread: 0.001 }
-  holding
+// The plate's trials are there to find rivals, so the held fit is finished on both scales and kept
+// too, and needs no second pass on the warm end. In the others it's only a start, for which the
+// warm end is enough. A moved knee gets fewer iterations, since the other values begin already
+// fitted.
+table KneeTrial | held_on: [Scale] | keeps_held: Bool | freed_on: [Scale] | limit: Size {
+  plate         | both_scales      | true             | [:whole_range]    | trial_iterations
+  hidden        | [:warm_end]      | false            | both_scales       | trial_iterations
+  moved         | [:warm_end]      | false            | both_scales       | 20
 }
 
-// Goes downhill from `start`, for up to `limit` iterations on each scale.
-fn descend(log: Log, priors: [Prior], start: [F64], limit: Size) -> Solution? {
-  near = try descend_on(:warm_end, log, priors, start, limit)
-  end = try descend_on(:whole_range, log, priors, near.values, limit)
-  Solution { ..end, iterations: near.iterations + end.iterations }
+// Holds a stage's knee while the other values are fitted around it, and then lets it go.
+fn Search.try_knee(edit self, trial: KneeTrial, take start: List<F64>, stage: Size, knee: F64) {
+  index = index_of(stage, :knee)
+  var holding = copy @priors
+  holding[index] = Prior { center: knee.ln(), spread: 0.001 }
+  start[index] = knee.ln()
+  held = descend(@log, holding, start, trial.limit, trial.held_on) else return
+
+  // With no iterations, this only gives the held fit its cost under the true priors.
+  if trial.keeps_held { @try_from(held.values, 0, [:whole_range]) }
+  @try_from(held.values, trial.limit, trial.freed_on)
 }
+
+// The warm end finds the valley quickly, and the whole range gives the cost that fits are compared
+// by.
+const both_scales: [Scale] = [:warm_end, :whole_range]
 
 // A stage that's read late can trade heat with its neighbors along a narrow valley that bends.
 const late_corrections = 8
 
-fn descend_on(scale: Scale, log: Log, priors: [Prior], start: [F64], limit: Size) -> Solution? {
+// Goes downhill from `start`, for up to `limit` iterations on each of the scales in turn.
+fn descend(log: Log, priors: [Prior], start: [F64], limit: Size, scales: [Scale]) -> Solution? {
   corrections = if gaps.stages_read_late(log).is_empty() { 0 } else { late_corrections }
-  minimize(start, priors, logs => misfit.measure(log, logs, scale), limit, corrections)
+  var end: Solution? = none
+  for scale in scales {
+    from = end?.values else copy start
+    fit = try minimize(from, priors, logs => misfit.measure(log, logs, scale), limit, corrections)
+    end = Solution { ..fit, iterations: fit.iterations + (end?.iterations else 0) }
+  }
+
+  end
 }
