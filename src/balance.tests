@@ -1,6 +1,7 @@
 import random
 import ./fridges { drawn_fridge, exact_log, hour, log_text, seconds_to_floors, small_fridge }
 import ./log { Log }
+import ./parser
 
 // The estimate is told only the floors, the starts and the plate's capacity.
 fn estimates_of(run: Log, stages: [Stage<F64>]) -> List<List<Stage<F64>>> {
@@ -11,7 +12,7 @@ fn estimates_of(run: Log, stages: [Stage<F64>]) -> List<List<Stage<F64>>> {
 test "a log of every step balances at the fridge's own values" (seed: u8) {
   var rng = random.new(seed)
   stages = drawn_fridge(edit rng)
-  run = log.parse(log_text(stages, seconds_to_floors(stages), (_, kelvin) => kelvin, 20))
+  run = parser.parse(log_text(stages, seconds_to_floors(stages), (_, kelvin) => kelvin, 20))
   for i, found in estimates_of(run, stages)[0] {
     expect found.capacity.is_near(stages[i].capacity, stages[i].capacity * 1e-3)
     expect found.knee.is_near(stages[i].knee, stages[i].knee * 1e-3)
@@ -30,7 +31,7 @@ test "a stage that stays as it was, or warms, gives no estimate" {
   stuck = each(1, 2)
   rise = each(0.0, 0.01)
   var rows = 0.0
-  run = log.parse(log_text(stages, 8 * hour, (stage, kelvin) => {
+  run = parser.parse(log_text(stages, 8 * hour, (stage, kelvin) => {
     rows += 1.0
     if stage == stuck { 295.0 + rise * rows } else { kelvin }
   }))

@@ -2,6 +2,7 @@ import random
 import ./condensing
 import ./plain_chain
 import ./fridges { drawn_fridge, exact_log, hour, leaky_fridge, log_text, small_fridge }
+import ./parser
 import ./unknowns { values_of }
 
 fn expect_near(found: [Stage<F64>], truth: [Stage<F64>], share: F64) {
@@ -19,7 +20,7 @@ test "an exact log gives back the fridge's values" {
 // The log goes on for up to half as long again after the fridge is cold.
 fn whole_run(stages: [Stage<F64>], noise: F64, interval: Size, edit rng: random.Rng) -> Log {
   seconds = Size(fridges.seconds_to_floors(stages) * rng.between(100, 150) / 100 + 60)
-  log.parse(
+  parser.parse(
     log_text(stages, seconds, (_, kelvin) => kelvin * (1.0 + noise * rng.normal()), interval)
   )
 }
@@ -57,7 +58,7 @@ test "a short, noisy run gets its values even if a wrong knee balances its heat 
 
 // Each capacity, knee and conductance is within a factor of `ratio` of the truth, or gets a ~.
 fn expect_within_or_marked(text: Str, truth: [Stage<F64>], ratio: F64) {
-  fit = to_log(log.parse(text), 4000.0)
+  fit = to_log(parser.parse(text), 4000.0)
   for i, stage in truth {
     for (found, value, spread) in [
       (fit.stages[i].capacity, stage.capacity, if i == 0 { 0.0 } else { fit.spreads[i].capacity }),
@@ -90,7 +91,7 @@ fn expect_far_values_marked(stages: [Stage<F64>], minutes: Int, noise: F64, edit
   var seconds = Size(minutes * 60)
   loop {
     text = log_text(stages, seconds, (_, kelvin) => kelvin * (1.0 + noise * rng.normal()), 60)
-    if floors.has_cooled(log.parse(text).readings(0)) {
+    if floors.has_cooled(parser.parse(text).readings(0)) {
       return expect_within_or_marked(text, stages, 2.0)
     }
 
@@ -166,7 +167,7 @@ test "a noisy thermometer shows in its own stage's residual" {
   })
 
   // Over eight seeds, the worst value was off by a third for each kelvin of noise.
-  fit = to_log(log.parse(text), 4000.0)
+  fit = to_log(parser.parse(text), 4000.0)
   expect_near(fit.stages, small_fridge(), noise / 3.0)
   expect fit.residuals[1].is_near(noise, noise / 6.0)
   expect fit.residuals[0] < 0.02 and fit.residuals[2] < 0.02
@@ -182,21 +183,21 @@ test "the plate's capacity scales the capacities and conductances, and nothing e
 }
 
 test "a log with nothing to fit is refused" {
-  expect to_log(log.parse("time,plate"), 4000.0) fails Problem.too_short
+  expect to_log(parser.parse("time,plate"), 4000.0) fails Problem.too_short
   expect to_log(exact_log(small_fridge(), 4 * 300), 4000.0) fails Problem.too_short
   expect to_log(
-    log.parse("t,a\n" + "0:00:00,9\n0:00:00,8\n".repeat(9)),
+    parser.parse("t,a\n" + "0:00:00,9\n0:00:00,8\n".repeat(9)),
     4000.0,
   ) fails Problem.too_short
   expect to_log(
-    log.parse(log_text(small_fridge(), hour, (_, _) => 295.0)),
+    parser.parse(log_text(small_fridge(), hour, (_, _) => 295.0)),
     4000.0,
   ) fails Problem.no_cooling
 }
 
 test "numbers that overflow are refused" {
   huge = log_text(small_fridge(), hour, (_, kelvin) => kelvin * 1e300)
-  expect to_log(log.parse(huge), 4000.0) fails Problem.out_of_range
+  expect to_log(parser.parse(huge), 4000.0) fails Problem.out_of_range
   expect to_log(exact_log(small_fridge(), hour), 1e308) fails Problem.out_of_range
 }
 
@@ -204,7 +205,7 @@ test "readings that follow no chain still give positive values" (seed: u8) {
   var rng = random.new(seed)
   loop {
     text = log_text(small_fridge()[..2], 5 * 300, (_, _) => 10.0.pow(5.0 * rng.float() - 2.0))
-    fit = to_log(log.parse(text), 4000.0) catch Problem.no_cooling { continue }
+    fit = to_log(parser.parse(text), 4000.0) catch Problem.no_cooling { continue }
     expect values_of(fit.stages).all(value => value > 0.0 and value.is_finite())
     return
   }
@@ -218,7 +219,7 @@ fn unchained_log(floor: F64, hours: Size) -> Log {
     text += "{minute / 60}:{minute % 60}:0,{kelvin.join(",")}\n"
   }
 
-  log.parse(text)
+  parser.parse(text)
 }
 
 test "the residuals are how far the fitted values leave each stage from its log" {
@@ -259,7 +260,7 @@ test "wherever a fridge stalls, its floors are found and it gets no condensing t
   set_time_limit(120s)
   stages = leaky_fridge(F64(start), F64(start * stall) / 100.0)
   var rng = random.new(seed)
-  run = log.parse(log_text(stages, 8 * hour, (_, kelvin) => {
+  run = parser.parse(log_text(stages, 8 * hour, (_, kelvin) => {
     if is_noisy { kelvin * (1.0 + 0.002 * rng.normal()) } else { kelvin }
   }))
 
@@ -302,7 +303,7 @@ test "a stall just over 4 K from room temperature gets its floors and no condens
 
   noise = if seed % 2 == 0 { 0.0 } else { 0.002 }
   seconds = Size(fridges.seconds_to_floors(stages) * rng.between(120, 200) / 100)
-  run = log.parse(
+  run = parser.parse(
     log_text(stages, seconds, (_, kelvin) => kelvin * (1.0 + noise * rng.normal()), 60)
   )
 
@@ -322,7 +323,7 @@ fn log_with_burst(stages: [Stage<F64>], seconds: Size, from: Int, to: Int) -> Lo
     if i * 20 % 600 == 0 or from <= i * 20 <= to { text += line }
   }
 
-  log.parse(text)
+  parser.parse(text)
 }
 
 test "a stall that was logged faster at first gets its floors and no condensing time" (seed: u8) {
@@ -370,7 +371,7 @@ test "a stalled plate gets no condensing time while the stage below it is still 
 test "a stage that starts below the usual floor can be fitted" {
   var rng = random.new(240)
   text = log_text(small_fridge()[..2], 5 * 300, (_, _) => 10.0.pow(5.0 * rng.float() - 2.0))
-  expect to_log(log.parse(text), 4000.0).stages.size == 2
+  expect to_log(parser.parse(text), 4000.0).stages.size == 2
 }
 
 test "a stage's residual is over its real readings alone" {
@@ -380,14 +381,14 @@ test "a stage's residual is over its real readings alone" {
     if rng.below(4) > 0 { 0.0 } else if rng.below(2) == 0 { kelvin + 0.1 } else { kelvin - 0.1 }
   }, 60)
 
-  expect to_log(log.parse(text), 4000.0).residuals[1].is_near(0.1, 0.01)
+  expect to_log(parser.parse(text), 4000.0).residuals[1].is_near(0.1, 0.01)
 }
 
 test "an assumed start is held at the stage's first real reading or the plate's, if that's higher" {
   var rng = random.new(1)
   var stages = leaky_fridge(200.0, 3.0)
   stages[1].start = each(180.0, 295.0)
-  run = log.parse(log_text(stages, 4 * hour, (stage, kelvin) => {
+  run = parser.parse(log_text(stages, 4 * hour, (stage, kelvin) => {
     if stage == 1 and kelvin == stages[1].start {
       0.0
     } else {
@@ -410,14 +411,14 @@ test "a whole run gives back its values, whichever readings drop out" (seed: u8)
     if kelvin < 295.0 and rng.float() < share { 0.0 } else { kelvin }
   }, 20)
 
-  expect_near(to_log(log.parse(text), 4000.0).stages, stages, 1e-3)
+  expect_near(to_log(parser.parse(text), 4000.0).stages, stages, 1e-3)
 }
 
 test "a plate whose readings stop while it's cooling hasn't stalled, however long the log goes on" {
   set_time_limit(120s)
   stages = leaky_fridge(295.0, 3.0)[..1]
   text = log_text(stages, 8 * hour, (_, kelvin) => if kelvin < 45.0 { 0.0 } else { kelvin })
-  expect to_log(log.parse(text), 4000.0).is_floor_assumed == [true]
+  expect to_log(parser.parse(text), 4000.0).is_floor_assumed == [true]
 }
 
 test "missing readings don't make a plate count as cooled" {
@@ -425,7 +426,7 @@ test "missing readings don't make a plate count as cooled" {
     if stage > 0 { kelvin } else if kelvin > 100.0 { 295.0 } else { 0.0 }
   })
 
-  expect to_log(log.parse(text), 4000.0) fails Problem.no_cooling
+  expect to_log(parser.parse(text), 4000.0) fails Problem.no_cooling
 }
 
 test "two stages that are never read over the same stretch can be fitted" {
@@ -435,5 +436,5 @@ test "two stages that are never read over the same stretch can be fitted" {
     if (stage == 0) == (kelvin > 100.0) { kelvin } else { 0.0 }
   }, 60)
 
-  expect_near(to_log(log.parse(text), 4000.0).stages, stages, 1e-3)
+  expect_near(to_log(parser.parse(text), 4000.0).stages, stages, 1e-3)
 }

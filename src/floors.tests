@@ -1,10 +1,11 @@
 import random
+import ./parser
 import ./timestamp
 
 // The rows of one stage. `kelvin` gives its reading at each of the minutes.
 fn rows_at(minutes: [Int], kelvin: fn(F64) -> F64) -> List<Row> {
   rows = minutes.map(minute => "{timestamp.format(Size(minute * 60))},{kelvin(F64(minute))}\n")
-  log.parse("time,plate\n" + rows.join("")).rows
+  parser.parse("time,plate\n" + rows.join("")).rows
 }
 
 fn readings_at(minutes: [Int], kelvin: fn(F64) -> F64) -> List<Reading> {
@@ -159,7 +160,7 @@ test "a stage that's still cooling has its floor assumed unless its last reading
 
 // Both stages cool steadily for days, so neither has leveled off by itself. Then come `last_rows`.
 fn plate_evidence(last_rows: Str) -> Evidence {
-  evidence_of(log.parse("t,a,b\n0:00:00,295,295\n90:00:00,50,50\n" + last_rows).rows, 0)
+  evidence_of(parser.parse("t,a,b\n0:00:00,295,295\n90:00:00,50,50\n" + last_rows).rows, 0)
 }
 
 test "all stages level off together once each is below 20 K and has held to 2% for 20 minutes" {
@@ -179,7 +180,7 @@ test "one stage that's too warm, has moved or hasn't held for long enough stops 
     expect plate_evidence(last_rows) == :still_warm
   }
 
-  unread = log.parse("t,a,b\n0:00:00,295,\n100:00:00,15,{each("", "16")}\n100:20:00,15,")
+  unread = parser.parse("t,a,b\n0:00:00,295,\n100:00:00,15,{each("", "16")}\n100:20:00,15,")
   expect not has_fridge_stopped(unread.rows)
 }
 

@@ -2,6 +2,7 @@
 import random
 import ./chain { Stage }
 import ./log { Log }
+import ./parser
 import ./plain_chain { step_seconds }
 import ./timestamp
 
@@ -71,5 +72,5 @@ pub fn log_text(
 }
 
 pub fn exact_log(stages: [Stage<F64>], seconds: Size) -> Log {
-  log.parse(log_text(stages, seconds, (_, kelvin) => kelvin))
+  parser.parse(log_text(stages, seconds, (_, kelvin) => kelvin))
 }

@@ -7,6 +7,7 @@ import ./chain
 import ./condensing
 import ./fit
 import ./log
+import ./parser
 import ./report
 import ./timestamp
 
@@ -59,7 +60,7 @@ claim before io.write_stdout(output) {
   any log.Log.starting_at(whole, _) returned begun {
     any log.Log.split_after(split, _) returned (readings, later) {
       any fit.to_log(fitted_to, _) returned fitted {
-        (any log.parse(_, _) returned parsed { identical(parsed, whole) })
+        (any parser.parse(_, _) returned parsed { identical(parsed, whole) })
           and identical(split, begun)
           and identical(fitted_to, readings)
           and condensing.predict(fitted.stages, readings, later) returns prediction
@@ -72,14 +73,14 @@ claim before io.write_stdout(output) {
 fn run(options: Options) -> Text {
   // A logger may name its columns in an old encoding, and that's no reason to refuse its numbers.
   text = io.reader_or_stdin(options.log?.path()).read_all().utf8_lossy()
-  layout = log.Layout {
+  layout = parser.Layout {
     stages: options.stages.map(list => names_in(list)),
     markers: options.missing.map(marker => marker.text()),
   }
 
   from = seconds_in(options.from)
   until = options.until.map(time => seconds_in(time)) else timestamp.latest
-  (readings, later) = log.parse(text, layout).starting_at(from).split_after(until)
+  (readings, later) = parser.parse(text, layout).starting_at(from).split_after(until)
   fitted = fit.to_log(readings, options.plate_capacity)
   report.text(readings, fitted, condensing.predict(fitted.stages, readings, later), later)
 }
@@ -88,7 +89,7 @@ fn main() -> u8 {
   options = cli.read<Options>("cooldown") catch e { return cli.report(e) }
   output = run(options) catch e {
     return match e {
-      log.BadLine(bad_line) => io.report(1, "cooldown: {bad_line}")
+      parser.BadLine(bad_line) => io.report(1, "cooldown: {bad_line}")
       fit.Problem(problem) => io.report(1, "cooldown: {problem.message}")
       fit.TooFewReadings(stage) =>
         io.report(1, "cooldown: too few readings for {system.unquoted_line(stage.name)}")

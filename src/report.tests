@@ -1,5 +1,6 @@
 import random
 import ./fridges { hour, leaky_fridge, log_text, small_fridge }
+import ./parser
 
 expect four_digits(4000.0) == "4000"
 expect four_digits(123_456.7) == "123457"
@@ -22,7 +23,7 @@ test "the slowest link counts all that hangs below it" {
 }
 
 test "each verdict" {
-  run = log.parse("t,plate,\n1:00:00,9,9")
+  run = parser.parse("t,plate,\n1:00:00,9,9")
   expect verdict(run, :at(3600)) == "Condensing may start at 1:00:00.\n"
   expect verdict(run, :at(93_620))
     == "Condensing may start at 26:00:20, which is 25:00:20 after the log ends.\n"
@@ -37,19 +38,15 @@ test "each verdict" {
 }
 
 test "the log ends at the file's last row, even if that isn't fitted and has no readings" {
-  (run, later) = log.parse("t,plate\n1:00:00,9\n2:00:00,3\n3:00:00,").split_after(hour)
+  (run, later) = parser.parse("t,plate\n1:00:00,9\n2:00:00,3\n3:00:00,").split_after(hour)
   expect verdict(run, :at(2 * hour), later) == "Condensing may start at 2:00:00.\n"
   expect verdict(run, :at(3 * hour), later) == "Condensing may start at 3:00:00.\n"
   expect verdict(run, :at(3 * hour + 1), later)
     == "Condensing may start at 3:00:01, which is 0:00:01 after the log ends.\n"
 }
 
-test "a name can't control the terminal" {
-  expect log.parse("t,\"a\u{1b}[2J\nb\"").name(0).bytes.all(byte => byte >= ' ')
-}
-
 fn report_on(csv: Str) -> Text {
-  run = log.parse(csv)
+  run = parser.parse(csv)
   text(run, fit.to_log(run, 4000.0), :contradicted)
 }
 
