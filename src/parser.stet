@@ -64,7 +64,7 @@ fn opened(text: Str) -> csv.Reader? { csv.reader(text, ',') }
 
 fn advanced(reader: csv.Reader) -> csv.Reader? {
   var next = copy reader
-  has_row = next_row(edit next) catch BadLine(_) { return none }
+  has_row = next.next() catch csv.ParseError(_) { return none }
   if has_row { next } else { none }
 }
 
@@ -90,8 +90,17 @@ spec fn is_stage(heading: Str, layout: Layout) -> Bool {
   any name in names { heading.trim() == name }
 }
 
+// The record starts before any whose quoted cell takes in a row.
+spec fn is_before_run_on(text: Str, index: Int) -> Bool {
+  run_on = first_run_on(text) else return true
+  record(text, index) is some(reader) and reader.line < run_on.start_line
+}
+
 spec fn has_header(text: Str, layout: Layout) -> Bool {
-  record(text, 0) is some(header) and has_stages(header.row, layout) and time_of(text, 0) is none
+  record(text, 0) is some(header)
+    and is_before_run_on(text, 0)
+    and has_stages(header.row, layout)
+    and time_of(text, 0) is none
 }
 
 spec fn is_reading(cell: Str, markers: [Text]) -> Bool {
@@ -101,6 +110,7 @@ spec fn is_reading(cell: Str, markers: [Text]) -> Bool {
 spec fn is_well_formed(text: Str, layout: Layout, index: Int) -> Bool {
   record(text, 0) is some(header)
     and record(text, index) is some(reader)
+    and is_before_run_on(text, index)
     and reader.row.size == header.row.size
     and time_of(text, index) is not none
     and every i in 1..reader.row.size {
@@ -127,57 +137,20 @@ spec fn starts_on(text: Str, index: Int, line: Int) -> Bool {
   record(text, index) is some(reader) and reader.line == line
 }
 
-pub fn parse(text: Str, layout: Layout = Layout {}) -> Log {
-  // With no row inside a cell, what `parse_strict` claims holds here too. With one, there's no log.
-  claim if strict_csv(text) returns mended {
-    if first_row_in_cell(mended) is none {
-      (if parse_strict(mended, layout) returns log { succeeds and identical(result, log) })
-        and if parse_strict(mended, layout) fails BadLine { line, problem } {
-          fails BadLine { line: named, problem: given } and named == line and given == problem
-        }
-    } else {
-      fails
-    }
-  }
+pub fn parse(given: Str, layout: Layout = Layout {}) -> Log {
+  spec text = strict_csv(given)
 
-  strict = strict_csv(text)
-  (at, refusal) = first_row_in_cell(strict) else return parse_strict(strict, layout)
-
-  // Any fault before that row comes first.
-  _ = parse_strict(strict[..at], layout) catch BadLine { problem: :not_csv(:unclosed_quote), .. } {}
-  fail refusal
-}
-
-// Quotes each cell that has a quote after other text, as in 6" flange. No line moves.
-fn strict_csv(text: Str) -> Text { csv.repair(text, ',', csv.Leniency { quotes: :allow_bare }) }
-
-// Finds the first line inside a quoted cell that begins as a row does, and returns its offset. In
-// strict CSV, a line is inside a cell just when an odd number of quotes come before it.
-fn first_row_in_cell(strict: Str) -> (Size, BadLine)? {
-  var at = 0, number = 0, row_start = 0, quotes = 0
-  for line in strict.split('\n') {
-    number += 1
-    if quotes % 2 == 0 {
-      row_start = number
-    } else if line.cut(',') is (time, some(_)) and timestamp.parse(time.trim()) is not none {
-      return (at, BadLine { line: row_start, problem: :row_in_cell(number) })
-    }
-
-    quotes += line.count("\"")
-    at += line.size + 1
-  }
-
-  none
-}
-
-fn parse_strict(text: Str, layout: Layout) -> Log {
   // An accepted log has a row for every record after the header, at exactly that record's time.
   claim if succeeds {
     record(text, result.rows.size + 1) is none
       and every i, row in result.rows { time_of(text, i + 1) is some(time) and time == row.time }
   }
 
-  // A row that goes backwards is refused with its own line, and no other row is refused for that.
+  // A log with a row inside a quoted cell isn't accepted.
+  claim if first_run_on(text) is not none { fails }
+
+  // A backwards row that's the first fault is refused with its own line, even if a cell takes in a
+  // later row. No other row is refused for going backwards.
   claim every index: Size {
     if is_first_fault(text, layout, index) {
       fails BadLine { line, problem: :backwards(_, _) } and starts_on(text, index, line)
@@ -188,14 +161,16 @@ fn parse_strict(text: Str, layout: Layout) -> Log {
     any index: Size { goes_back(text, index) and starts_on(text, index, line) }
   }
 
-  var reader = csv.reader(text, ',')
-  if not next_row(edit reader) { fail BadLine { line: 1, problem: :no_header } }
+  strict = strict_csv(given)
+  run_on = first_run_on(strict)
+  var reader = csv.reader(strict, ',')
+  if not next_row(edit reader, run_on) { fail BadLine { line: 1, problem: :no_header } }
 
   spec header = reader.row
   columns = find_columns(reader.row, layout, reader.line)
   names = stage_cells(reader.row, columns, reader.line).map(cell => "{cell.trim()}")
   var log = Log.new(names)
-  while next_row(edit reader) {
+  while next_row(edit reader, run_on) {
     invariant log.names.size == stage_count(columns, header)
     invariant record(text, log.rows.size) is some(current) and identical(current, reader)
     invariant every i, kept in log.rows { time_of(text, i + 1) is some(time) and time == kept.time }
@@ -206,6 +181,7 @@ fn parse_strict(text: Str, layout: Layout) -> Log {
     }
 
     spec next = log.rows.size + 1
+    prove record(text, next) is some(current) and identical(current, reader)
     prove starts_on(text, next, reader.line)
     prove if is_well_formed(text, layout, next) {
       reader.row.size == header.size and has_readings(reader.row, columns, layout.markers)
@@ -224,8 +200,49 @@ fn parse_strict(text: Str, layout: Layout) -> Log {
   log
 }
 
-fn next_row(edit reader: csv.Reader) -> Bool {
-  reader.next() catch e { fail BadLine { line: e.line, problem: :not_csv(e.kind) } }
+// Quotes each cell that has a quote after other text, as in 6" flange. No line moves.
+fn strict_csv(text: Str) -> Text { csv.repair(text, ',', csv.Leniency { quotes: :allow_bare }) }
+
+// A record with a quoted cell that runs on into a line which begins as a row does.
+data RunOn { start_line: Size, row_line: Size }
+
+// In strict CSV, a line is inside a cell just when an odd number of quotes come before it.
+fn first_run_on(strict: Str) -> RunOn? {
+  var number = 0, start_line = 0, quotes = 0
+  for line in strict.split('\n') {
+    number += 1
+    if quotes % 2 == 0 {
+      start_line = number
+    } else if line.cut(',') is (time, some(_)) and timestamp.parse(time.trim()) is not none {
+      return RunOn { start_line, row_line: number }
+    }
+
+    quotes += line.count("\"")
+  }
+
+  none
+}
+
+fn RunOn.refusal(self) -> BadLine {
+  BadLine { line: @start_line, problem: :row_in_cell(@row_line) }
+}
+
+// Refuses the record that runs on when the reader comes to it, so any earlier fault is named first.
+fn next_row(edit reader: csv.Reader, run_on: RunOn?) -> Bool {
+  has_row = reader.next() catch e {
+    // Once a cell has taken in a row, that's the fault, however the cell ends.
+    if run_on is some(cell) and (e.kind is :unclosed_quote or e.line >= cell.row_line) {
+      fail cell.refusal()
+    }
+
+    fail BadLine { line: e.line, problem: :not_csv(e.kind) }
+  }
+
+  if run_on is some(cell) and not (has_row and reader.line < cell.start_line) {
+    fail cell.refusal()
+  }
+
+  has_row
 }
 
 // The columns are those that the layout names, in its order.
@@ -292,6 +309,10 @@ spec fn has_readings(cells: [Text], columns: Columns, markers: [Text]) -> Bool {
 
 fn parse_row(cells: [Text], columns: Columns, markers: [Text], line: Size) -> Row {
   claim if succeeds { result.kelvin.size == stage_count(columns, cells) }
+  claim if succeeds {
+    timestamp.meaning(cells[0].trim()) is some(meant) and meant == result.time
+  }
+
   claim if has_readings(cells, columns, markers)
       and timestamp.meaning(cells[0].trim()) is not none {
     succeeds
@@ -335,6 +356,7 @@ fn add_row(edit log: Log, take row: Row, line: Size) {
     fails BadLine { line: named, problem: :backwards(_, _) } and named == line
   }
 
+  claim if fails BadLine { line: named, problem: :backwards(_, _) } { is_earlier and named == line }
   claim if succeeds { identical(log.rows, (old log).rows + [old row]) }
 
   if row.kelvin.size != log.names.size {

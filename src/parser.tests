@@ -193,6 +193,16 @@ test "a quote that runs on is named by its row's first line, after any earlier f
     == "line 2: an unquoted cell contains a quote"
 }
 
+test "a cell that takes in a row is the fault, however it ends, unless its record had one before" {
+  ending = each("", "\"\n", "\"x\n", "\"\rx\n", "\", \"\n", "\",\"\n")
+  expect complaint("t,a,b\n0:1:0,9,\n0:0:0,-1,\"\n0:2:0,9,{ending}", named(["a"]))
+    == "line 3: a quote isn't closed before the row on line 4"
+  expect parse("t,a,b\n0:0:0,\"9\n\"x,\"\n0:2:0,9,{ending}", named(["a"])) fails BadLine {
+    line: 3,
+    problem: :not_csv(:text_after_quote),
+  }
+}
+
 test "a quote is plain text in a name or a stage's cell too" {
   expect parse("t,6\" plate\n0:0:0,9\n").names == ["6\" plate"]
   expect parse("t,a\n0:0:0,9\"\n") fails BadLine { line: 2, problem: :bad_temperature(_) }
