@@ -1,7 +1,7 @@
 // Predicts when the mixture may start condensing. All times are on the log's clock, in seconds.
 import ./chain { Simulation, Stage }
 import ./floors
-import ./log { Log, Reading, Row, max_stages, readings_in }
+import ./log { Log, Reading, Row, SplitLog, max_stages }
 
 pub const plate_limit = 4.0
 pub const lower_stage_limit = 10.0
@@ -22,12 +22,12 @@ pub fn limit_of(stage: Int) -> F64 {
   if stage == 0 { plate_limit } else { lower_stage_limit }
 }
 
-// `log` has the fitted rows. Of the `later` ones, only the real readings count.
-pub fn predict(stages: [Stage<F64>], log: Log, later: [Row] = []) -> Prediction {
-  require not log.rows.is_empty(), later.all(row => row.kelvin.size == log.names.size)
+// Of the rows after the fitted ones, only the real readings count.
+pub fn predict(stages: [Stage<F64>], log: SplitLog) -> Prediction {
+  require not log.fitted.rows.is_empty()
 
-  spec log_start = log.rows[0].time
-  spec all_rows = log.rows + later
+  spec log_start = log.fitted.rows[0].time
+  spec all_rows = log.fitted.rows + log.later.rows
   spec log_end = all_rows[all_rows.size - 1].time
 
   // From the predicted time until a year after the log ends, the fitted plate is below 4 K at every
@@ -55,8 +55,10 @@ pub fn predict(stages: [Stage<F64>], log: Log, later: [Row] = []) -> Prediction 
 
   // So does every fitted row where a stage's latest real reading is too warm, or it has had none.
   claim if succeeds and result is :at(time) {
-    every i, row in log.rows {
-      every stage in 0..log.names.size { is_known_cold(log, i, stage) or row.time < time }
+    every i, row in log.fitted.rows {
+      every stage in 0..log.fitted.names.size {
+        is_known_cold(log.fitted, i, stage) or row.time < time
+      }
     }
   }
 
@@ -64,17 +66,17 @@ pub fn predict(stages: [Stage<F64>], log: Log, later: [Row] = []) -> Prediction 
   // rows can only hold its time back, or withhold it.
   claim if fitted_run(stages, log_start, log_end) returns run {
     succeeds
-      and result == match decide(run, samples_of(log)) {
-        :at(time) => match held_back(time, run, later, log.names.size) {
-          :at(_) if has_stalled_later(log, later) => :stalls_later
+      and result == match decide(run, samples_of(log.fitted)) {
+        :at(time) => match held_back(time, run, log.later) {
+          :at(_) if has_stalled_later(log) => :stalls_later
           held => held
         }
         withheld => withheld
       }
   }
 
-  logged = samples_of(log)
-  fitted = fitted_run(stages, logged[0].time, log.end(later))
+  logged = samples_of(log.fitted)
+  fitted = fitted_run(stages, logged[0].time, log.end())
 
   // A step is either in the run, or over a year after the log.
   prove every count: Size {
@@ -91,37 +93,37 @@ pub fn predict(stages: [Stage<F64>], log: Log, later: [Row] = []) -> Prediction 
 
   prediction = decide(fitted, logged)
   :at(time) = prediction else return prediction
-  prove every i, row in log.rows {
+  prove every i, row in log.fitted.rows {
     every stage, reading in row.kelvin {
       if row.time >= time and reading is some(kelvin) { kelvin < limit_of(stage) }
     }
   } by {
-    prove logged[i].time == row.time and stands_for(logged[i].kelvin, log, i)
+    prove logged[i].time == row.time and stands_for(logged[i].kelvin, log.fitted, i)
   }
 
-  held = held_back(time, fitted, later, log.names.size)
-  if held is :at(_) and has_stalled_later(log, later) { :stalls_later } else { held }
+  held = held_back(time, fitted, log.later)
+  if held is :at(_) and has_stalled_later(log) { :stalls_later } else { held }
 }
 
-fn has_stalled_later(log: Log, later: [Row]) -> Bool {
-  readings_in(later, 0).last() is some(last)
+fn has_stalled_later(log: SplitLog) -> Bool {
+  log.later.readings(0).last() is some(last)
     and last.kelvin >= plate_limit
-    and floors.evidence_of(log.rows + later, 0) is :leveled_off(_)
+    and floors.evidence_of(log.fitted.rows + log.later.rows, 0) is :leveled_off(_)
 }
 
 pub data WarmReading { time: Size, stage: Size, is_missing: Bool }
 
 // Returns the topmost real reading that's too warm in the log's last too-warm row, or else the
-// topmost missing one that counts as too warm. The `later` rows count as they do in `predict`.
-pub fn last_warm_reading(log: Log, later: [Row] = []) -> WarmReading? {
-  for _, sample in reverse real_samples(later) {
+// topmost missing one that counts as too warm. The later rows count as they do in `predict`.
+pub fn last_warm_reading(log: SplitLog) -> WarmReading? {
+  for _, sample in reverse real_samples(log.later.rows) {
     stage = warm_stage(sample) else continue
     return WarmReading { time: sample.time, stage, is_missing: false }
   }
 
-  for i, sample in reverse samples_of(log) {
+  for i, sample in reverse samples_of(log.fitted) {
     topmost = warm_stage(sample) else continue
-    for stage, reading in log.rows[i].kelvin {
+    for stage, reading in log.fitted.rows[i].kelvin {
       if reading is some(kelvin) and kelvin >= limit_of(stage) {
         return WarmReading { time: sample.time, stage, is_missing: false }
       }
@@ -281,28 +283,28 @@ spec fn reads_cold(rows: [Row], from: Int) -> Bool {
 }
 
 // Makes `time` wait for the real readings that were logged after the fitted rows.
-fn held_back(time: Size, fitted: [Sample], later: [Row], stage_count: Size) -> Prediction {
-  claim if reads_cold(later, time) { result == :at(time) }
+fn held_back(time: Size, fitted: [Sample], later: Log) -> Prediction {
+  claim if reads_cold(later.rows, time) { result == :at(time) }
 
   // Otherwise it moves to the first step from which they stay cold, unless a stage ends warm.
   claim if result is :at(held) {
-    held >= time and reads_cold(later, held) and every step in fitted {
-      if time <= step.time < held { not reads_cold(later, step.time) }
+    held >= time and reads_cold(later.rows, held) and every step in fitted {
+      if time <= step.time < held { not reads_cold(later.rows, step.time) }
     }
   }
 
-  claim if not reads_cold(later, time) {
-    if any stage in 0..stage_count { ends_warm(readings_in(later, stage), stage, time) } {
+  claim if not reads_cold(later.rows, time) {
+    if any stage in 0..later.names.size { ends_warm(later.readings(stage), stage, time) } {
       result is :contradicted
     } else {
       result is :at(held) and any step in fitted { step.time == held }
     }
   }
 
-  later_cold = cold_from(real_samples(later))
+  later_cold = cold_from(real_samples(later.rows))
   if later_cold <= time { return :at(time) }
-  for stage in 0..stage_count {
-    if ends_warm(readings_in(later, stage), stage, time) { return :contradicted }
+  for stage in 0..later.names.size {
+    if ends_warm(later.readings(stage), stage, time) { return :contradicted }
   }
 
   :at(first_step_from(fitted, later_cold))

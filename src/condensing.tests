@@ -1,5 +1,5 @@
 import random
-import ./fridges { drawn_fridge, exact_log, hour, small_fridge }
+import ./fridges { all_fitted, drawn_fridge, exact_log, hour, small_fridge }
 import ./parser
 import ./plain_chain { step_seconds }
 import ./timestamp
@@ -8,6 +8,8 @@ import ./timestamp
 fn plate(kelvin: [F64]) -> List<Sample> {
   List.filled_by(kelvin.size, i => Sample { time: i * 60, kelvin: [kelvin[i]] })
 }
+
+fn fitted_log(text: Str) -> SplitLog { all_fitted(parser.parse(text)) }
 
 test "a dip below 4 K that doesn't last doesn't count" {
   expect decide(plate([9.0, 3.9, 4.1, 3.9, 3.0]), plate([9.0])) == :at(180)
@@ -33,14 +35,14 @@ test "a log that ends warm overrules a fit that's cold by then" {
 test "one stage crosses 4 K when the exponential says, on the log's clock, and not before" {
   stage = Stage { capacity: 4000.0, knee: 1e-6, conductance: 0.1, floor: 3.0, start: 295.0 }
   exact = 100.0 * 3600.0 + 40_000.0 * 292.0.ln()
-  :at(time) = predict([stage], parser.parse("t,plate\n100:00:00,295")) else panic("no time")
+  :at(time) = predict([stage], fitted_log("t,plate\n100:00:00,295")) else panic("no time")
   expect exact <= F64(time) <= exact + 180.0
 }
 
 test "a slow link holds condensing back until the mixing chamber is below 10 K" {
   var stages = small_fridge()
   stages[2].conductance = 0.002
-  :at(time) = predict(stages, exact_log(stages, hour)) else panic("no time")
+  :at(time) = predict(stages, all_fitted(exact_log(stages, hour))) else panic("no time")
 
   var around = List<List<F64>>()
   chain.sample(stages, [time - 120, time], (_, at) => around.push(copy at.kelvin[..3]))
@@ -51,7 +53,7 @@ test "a stage that levels off too warm is named" {
   var stages = small_fridge()
   stage = each(0, 2)
   stages[stage].floor = if stage == 0 { 4.1 } else { 10.1 }
-  expect predict(stages, exact_log(stages, hour)) == :stays_warm(stage)
+  expect predict(stages, all_fitted(exact_log(stages, hour))) == :stays_warm(stage)
 }
 
 fn stage_from(start: F64, floor: F64) -> Stage<F64> {
@@ -59,12 +61,12 @@ fn stage_from(start: F64, floor: F64) -> Stage<F64> {
 }
 
 test "a plate that's cold when the log ends, and warms for good later, gets no time" {
-  expect predict([stage_from(3.5, 4.5)], parser.parse("t,plate\n0:00:00,3.5")) == :stays_warm(0)
+  expect predict([stage_from(3.5, 4.5)], fitted_log("t,plate\n0:00:00,3.5")) == :stays_warm(0)
 }
 
 test "a plate that the stage below warms again after the log ends has to get cold a second time" {
   stages = [stage_from(3.5, 3.0), stage_from(9.9, 3.0)]
-  :at(time) = predict(stages, parser.parse("t,plate,still\n0:00:00,3.5,9.9")) else panic("no time")
+  :at(time) = predict(stages, fitted_log("t,plate,still\n0:00:00,3.5,9.9")) else panic("no time")
 
   var kelvin = List<F64>()
   chain.sample(
@@ -79,9 +81,8 @@ test "the fit is followed for a year past the log's last row" {
   // This plate crosses 4 K after 500 days.
   lag = 500.0 * 24.0 * 3600.0 / 292.0.ln()
   stage = Stage { ..stage_from(295.0, 3.0), conductance: 4000.0 / lag }
-  expect predict([stage], parser.parse("t,plate\n0:00:00,295\n{130 * 24}:00:00,70"))
-    == :stays_warm(0)
-  expect predict([stage], parser.parse("t,plate\n0:00:00,295\n{140 * 24}:00:00,60")) is :at(time)
+  expect predict([stage], fitted_log("t,plate\n0:00:00,295\n{130 * 24}:00:00,70")) == :stays_warm(0)
+  expect predict([stage], fitted_log("t,plate\n0:00:00,295\n{140 * 24}:00:00,60")) is :at(time)
     and time / (24 * hour) == 500
 }
 
@@ -92,7 +93,7 @@ test "one warm reading holds the time back, wherever it is in a long log" (warm:
     "{minute / 60}:{minute % 60}:0,{if minute == warm { 4.0 } else { 3.0 }}\n"
   })
 
-  run = parser.parse("t,plate\n" + rows.join(""))
+  run = fitted_log("t,plate\n" + rows.join(""))
   expect predict([stage_from(3.0, 3.0)], run) is :at(time) and warm * 60 < time < warm * 60 + 65
 }
 
@@ -102,7 +103,7 @@ test "a log that lies on the fitted curve gets the same time, whatever second it
   var rng = random.new(seed)
   stages = drawn_fridge(edit rng)
   start = fridges.log_text(stages, 0, (_, kelvin) => kelvin)
-  :at(time) = predict(stages, parser.parse(start)) else panic("no time")
+  :at(time) = predict(stages, fitted_log(start)) else panic("no time")
 
   steps = plain_chain.cool(stages, Size(time + step_seconds))
   for step in steps.size - 4..steps.size - 1 {
@@ -112,13 +113,13 @@ test "a log that lies on the fitted curve gets the same time, whatever second it
     })
 
     end = timestamp.format(Size(step * step_seconds + past))
-    expect predict(stages, parser.parse("{start}{end},{row.join(",")}")) == :at(time)
+    expect predict(stages, fitted_log("{start}{end},{row.join(",")}")) == :at(time)
   }
 }
 
 // The fit is cold throughout, so the log alone decides.
 fn predict_from(rows: Str) -> Prediction {
-  predict([stage_from(3.0, 3.0), stage_from(3.0, 3.0)], parser.parse("t,plate,mixing\n" + rows))
+  predict([stage_from(3.0, 3.0), stage_from(3.0, 3.0)], fitted_log("t,plate,mixing\n" + rows))
 }
 
 test "a missing reading is too warm unless the latest real one was cold enough" {
@@ -152,7 +153,7 @@ test "whichever readings are missing, the last too-warm row is named and waited 
     }
   }
 
-  expect last_warm_reading(run) == expected
+  expect last_warm_reading(all_fitted(run)) == expected
 
   prediction = decide(plate(List.filled(9, 3.0)), samples_of(run))
   expect prediction == match expected {
@@ -164,8 +165,8 @@ test "whichever readings are missing, the last too-warm row is named and waited 
 
 // The fit is cold throughout, and ends after the first minute.
 fn predict_with_later(rows: Str) -> Prediction {
-  (run, later) = parser.parse("t,plate,mixing\n" + rows).split_after(60)
-  predict([stage_from(3.0, 3.0), stage_from(3.0, 3.0)], run, later)
+  run = parser.parse("t,plate,mixing\n" + rows).split_after(60)
+  predict([stage_from(3.0, 3.0), stage_from(3.0, 3.0)], run)
 }
 
 test "a plate at 4 K after the fitted rows holds the time back" {
@@ -221,20 +222,22 @@ test "a warm plate holds the time back even years after the fitted rows" {
 }
 
 test "the last warm reading is the topmost real one in the last later row that has any" {
-  (run, later) =
-    parser.parse("t,a,b\n0:0:0,3,10\n0:1:0,5,9\n0:2:0,4,10\n0:3:0,,10\n0:4:0,3,").split_after(0)
-  expect last_warm_reading(run, later) == WarmReading { time: 180, stage: 1, is_missing: false }
-  expect last_warm_reading(run, later[..2])
-    == WarmReading { time: 120, stage: 0, is_missing: false }
-  expect last_warm_reading(run, later[3..]) == WarmReading { time: 0, stage: 1, is_missing: false }
+  (later, time, stage) = each(
+    ("0:1:0,5,9\n0:2:0,4,10\n0:3:0,,10\n0:4:0,3,", 180, 1),
+    ("0:1:0,5,9\n0:2:0,4,10", 120, 0),
+    ("0:4:0,3,", 0, 1),
+  )
+
+  run = parser.parse("t,a,b\n0:0:0,3,10\n{later}").split_after(0)
+  expect last_warm_reading(run) == WarmReading { time, stage, is_missing: false }
 }
 
 // The fit is cold after a week, which is after the file ends.
 fn predict_slowly(rows: Str, until_hour: Int) -> Prediction {
   slow = Stage { ..stage_from(295.0, 3.0), conductance: 0.08 }
-  (run, later) = parser.parse("t,plate,mixing\n0:00:00,295,295\n" + rows)
+  run = parser.parse("t,plate,mixing\n0:00:00,295,295\n" + rows)
     .split_after(timestamp.Seconds(until_hour * hour))
-  predict([slow, slow], run, later)
+  predict([slow, slow], run)
 }
 
 test "a later stall needs a plate that's last read after the fit, at 4 K or above" {
@@ -265,7 +268,7 @@ test "wherever the fit ends, a file that ends with its plate stalled gets no tim
   })
 
   seconds = Size(2 * fridges.seconds_to_floors(stalled))
-  (run, later) = exact_log(stalled, seconds).split_after(timestamp.Seconds(rng.below(seconds / 2)))
-  expect predict(healthy, run) is :at(_)
-  expect predict(healthy, run, later) == :stalls_later
+  run = exact_log(stalled, seconds).split_after(timestamp.Seconds(rng.below(seconds / 2)))
+  expect predict(healthy, all_fitted(run.fitted)) is :at(_)
+  expect predict(healthy, run) == :stalls_later
 }

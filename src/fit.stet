@@ -86,9 +86,9 @@ pub proof fn later_rows_change_no_fit(a: Log, b: Log, count: Size, until: Second
   require every row in a.rows[count..] { row.time > until }
   require every row in b.rows[count..] { row.time > until }
 
-  claim identical(a.split_after(until).0, b.split_after(until).0)
-  claim if to_log(a.split_after(until).0, capacity) returns fitted {
-    to_log(b.split_after(until).0, capacity) returns other and identical(fitted, other)
+  claim identical(a.split_after(until).fitted, b.split_after(until).fitted)
+  claim if to_log(a.split_after(until).fitted, capacity) returns fitted {
+    to_log(b.split_after(until).fitted, capacity) returns other and identical(fitted, other)
   }
 }
 

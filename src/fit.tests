@@ -1,7 +1,7 @@
 import random
 import ./condensing
 import ./plain_chain
-import ./fridges { drawn_fridge, exact_log, hour, leaky_fridge, log_text, small_fridge }
+import ./fridges { all_fitted, drawn_fridge, exact_log, hour, leaky_fridge, log_text, small_fridge }
 import ./parser
 import ./unknowns { values_of }
 
@@ -265,7 +265,7 @@ test "wherever a fridge stalls, its floors are found and it gets no condensing t
   }))
 
   fit = to_log(run, 4000.0)
-  expect condensing.predict(fit.stages, run) == :stays_warm(0)
+  expect condensing.predict(fit.stages, all_fitted(run)) == :stays_warm(0)
 
   // A fall that's over within a few rows can be fitted poorly, and then the residual says so.
   for i, stage in stages {
@@ -283,7 +283,7 @@ test "however little a stalled plate fell, it's refused or gets no condensing ti
   share = 0.95 + 0.06 * rng.float()
   run = exact_log(leaky_fridge(F64(start), F64(start) * share)[..1], 8 * hour)
   if share < 0.98 {
-    expect condensing.predict(to_log(run, 4000.0).stages, run) == :stays_warm(0)
+    expect condensing.predict(to_log(run, 4000.0).stages, all_fitted(run)) == :stays_warm(0)
   } else {
     expect to_log(run, 4000.0) fails Problem.no_cooling
   }
@@ -308,7 +308,7 @@ test "a stall just over 4 K from room temperature gets its floors and no condens
   )
 
   fit = to_log(run, 4000.0)
-  expect condensing.predict(fit.stages, run) == :stays_warm(0)
+  expect condensing.predict(fit.stages, all_fitted(run)) == :stays_warm(0)
   expect not fit.is_floor_assumed.has(true)
   for i, stage in stages {
     expect fit.stages[i].floor.is_near(stage.floor, stage.floor * 0.01)
@@ -337,7 +337,7 @@ test "a stall that was logged faster at first gets its floors and no condensing 
   seconds = Size((first_flat_row * rng.between(112, 150) / 100).round_up(600))
   run = log_with_burst(stages, seconds, 0, seconds * rng.between(10, 50) / 100)
   fit = to_log(run, 4000.0)
-  expect condensing.predict(fit.stages, run) == :stays_warm(0)
+  expect condensing.predict(fit.stages, all_fitted(run)) == :stays_warm(0)
   expect fit.stages.all(stage => stage.floor.is_near(3.0 + rise, 0.01 * stage.floor))
 }
 
@@ -349,12 +349,12 @@ test "a healthy fridge that's logged faster at the end still gets a time" (seed:
   run = log_with_burst(stages, seconds, seconds - rng.between(60, 300), seconds)
   fit = to_log(run, 4000.0)
   expect fit.is_floor_assumed == List.filled_by(stages.size, i => run.last_kelvin(i) >= 10.0)
-  expect condensing.predict(fit.stages, run) is :at(_)
+  expect condensing.predict(fit.stages, all_fitted(run)) is :at(_)
 }
 
 test "a stall gets no condensing time even if the fridge is unlike the chain" {
   run = unchained_log(each(4.2, 5.0, 9.0, 45.0), 10)
-  expect condensing.predict(to_log(run, 4000.0).stages, run) is not :at(_)
+  expect condensing.predict(to_log(run, 4000.0).stages, all_fitted(run)) is not :at(_)
 }
 
 test "a stalled plate gets no condensing time while the stage below it is still warm" {
@@ -364,7 +364,7 @@ test "a stalled plate gets no condensing time while the stage below it is still 
   run = exact_log(stages, 2 * hour)
   fit = to_log(run, 4000.0)
   expect fit.is_floor_assumed == [false, true]
-  expect condensing.predict(fit.stages, run) == :stays_warm(0)
+  expect condensing.predict(fit.stages, all_fitted(run)) == :stays_warm(0)
 }
 
 // Here the still starts at 0.08 K and ends warm, while the plate ends at 0.12 K.

@@ -1,7 +1,7 @@
 // Made-up fridges and their logs, for the tests of several modules.
 import random
 import ./chain { Stage }
-import ./log { Log }
+import ./log { Log, SplitLog }
 import ./parser
 import ./plain_chain { step_seconds }
 import ./timestamp
@@ -74,3 +74,5 @@ pub fn log_text(
 pub fn exact_log(stages: [Stage<F64>], seconds: Size) -> Log {
   parser.parse(log_text(stages, seconds, (_, kelvin) => kelvin))
 }
+
+pub fn all_fitted(log: Log) -> SplitLog { log.split_after(timestamp.latest) }

@@ -40,19 +40,6 @@ pub fn Log.starting_at(self, from: Seconds) -> Log {
   Log { names: @names, rows: copy @rows[first..] }
 }
 
-// Returns the log up to its last row at or before `until`, and the rows after that.
-pub fn Log.split_after(self, until: Seconds) -> (Log, List<Row>) {
-  claim result.0.names == @names and identical(result.0.rows + result.1, @rows)
-  claim every row in result.0.rows { row.time <= until }
-  claim every row in result.1 { row.time > until }
-
-  end = @rows.find_where(row => row.time > until) else @rows.size
-  (Log { names: @names, rows: copy @rows[..end] }, copy @rows[end..])
-}
-
-// The time of the file's last row, given the rows that were split off.
-pub fn Log.end(self, later: [Row]) -> Seconds { later.last()?.time else @rows[@rows.size - 1].time }
-
 // Returns how many seconds after the first row each row is.
 pub fn Log.elapsed_times(self) -> List<Size> { @rows.map(row => Size(row.time - @rows[0].time)) }
 
@@ -77,4 +64,27 @@ pub fn Log.last_kelvin(self, stage: Size) -> F64 {
 pub fn Log.name(self, stage: Size) -> Text {
   given = @names[stage]
   if given.is_empty() { "stage {stage + 1}" } else { printf.replace_control_chars(given) }
+}
+
+// A log's fitted rows, and the rest of the file's. The fit is given only the first, and whatever
+// decides or words the condensing time takes both, so that no caller can forget the later rows.
+pub type SplitLog { pub readonly fitted: Log, pub readonly later: Log }
+  claim @later.names == @fitted.names
+
+// The fitted rows end with the last one at or before `until`.
+pub fn Log.split_after(self, until: Seconds) -> SplitLog {
+  claim result.fitted.names == @names and identical(result.fitted.rows + result.later.rows, @rows)
+  claim every row in result.fitted.rows { row.time <= until }
+  claim every row in result.later.rows { row.time > until }
+
+  end = @rows.find_where(row => row.time > until) else @rows.size
+  SplitLog {
+    fitted: Log { names: @names, rows: copy @rows[..end] },
+    later: Log { names: @names, rows: copy @rows[end..] },
+  }
+}
+
+// The time of the file's last row.
+pub fn SplitLog.end(self) -> Seconds {
+  @later.rows.last()?.time else @fitted.rows[@fitted.rows.size - 1].time
 }

@@ -15,9 +15,9 @@ test "the fit begins at a real plate reading" {
 test "the fit ends at the last row at or before a time, whatever that row lacks" {
   log = parse("t,a\n0:01:00,9\n0:02:00,8\n0:02:00,\n0:03:00,6\n")
   (until, kept) = each((59, 0), (60, 1), (119, 1), (120, 3), (179, 3), (180, 4), (181, 4))
-  (fitted, later) = log.split_after(Seconds(until))
-  expect fitted.rows == log.rows[..kept]
-  expect later == log.rows[kept..]
+  split = log.split_after(Seconds(until))
+  expect split.fitted.rows == log.rows[..kept]
+  expect split.later.rows == log.rows[kept..]
 }
 
 test "a name can't control the terminal" {

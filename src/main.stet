@@ -58,13 +58,13 @@ claim never uses Stdout except [io.write_stdout, cli.read, cli.report]
 
 claim before io.write_stdout(output) {
   any log.Log.starting_at(whole, _) returned begun {
-    any log.Log.split_after(split, _) returned (readings, later) {
-      any fit.to_log(fitted_to, _) returned fitted {
+    any log.Log.split_after(unsplit, _) returned split {
+      any fit.to_log(fitted_to, _) returned best {
         (any parser.parse(_, _) returned parsed { identical(parsed, whole) })
-          and identical(split, begun)
-          and identical(fitted_to, readings)
-          and condensing.predict(fitted.stages, readings, later) returns prediction
-          and output == report.text(readings, fitted, prediction, later)
+          and identical(unsplit, begun)
+          and identical(fitted_to, split.fitted)
+          and condensing.predict(best.stages, split) returns prediction
+          and output == report.text(split, best, prediction)
       }
     }
   }
@@ -80,9 +80,9 @@ fn run(options: Options) -> Text {
 
   from = seconds_in(options.from)
   until = options.until.map(time => seconds_in(time)) else timestamp.latest
-  (readings, later) = parser.parse(text, layout).starting_at(from).split_after(until)
-  fitted = fit.to_log(readings, options.plate_capacity)
-  report.text(readings, fitted, condensing.predict(fitted.stages, readings, later), later)
+  split = parser.parse(text, layout).starting_at(from).split_after(until)
+  best = fit.to_log(split.fitted, options.plate_capacity)
+  report.text(split, best, condensing.predict(best.stages, split))
 }
 
 fn main() -> u8 {

@@ -3,25 +3,26 @@ import unicode
 import ./chain { Stage }
 import ./condensing { Prediction, WarmReading }
 import ./fit { Fit }
-import ./log { Log, Row }
+import ./log { Log, SplitLog }
 import ./timestamp
 
-// `log` has the fitted rows, and `later` the rest of the file's.
-pub fn text(log: Log, fit: Fit, prediction: Prediction, later: [Row] = []) -> Text {
-  claim result.contains(stage_table(log, fit))
+pub fn text(split: SplitLog, fit: Fit, prediction: Prediction) -> Text {
+  spec fitted = split.fitted
+  claim result.contains(stage_table(fitted, fit))
 
   // A stall that may only be a drain gets a last caution, and no other report does.
   claim if prediction is :stays_warm(stage) and may_be_held_up(fit, stage) {
     any lowest: Size {
       is_lowest_assumed(fit, lowest)
         and result.ends_with(
-          cautions(log, fit) + drain_caution(log, stage, lowest) + verdict(log, prediction, later)
+          cautions(fitted, fit) + drain_caution(fitted, stage, lowest) + verdict(split, prediction)
         )
     }
   } else {
-    result.ends_with(cautions(log, fit) + verdict(log, prediction, later))
+    result.ends_with(cautions(fitted, fit) + verdict(split, prediction))
   }
 
+  log = split.fitted
   first = timestamp.format(log.rows[0].time)
   last = timestamp.format(log.rows[log.rows.size - 1].time)
   var report = "Fitted {log.rows.size} rows, from {first} to {last}.\n{missing_line(log)}\n"
@@ -33,14 +34,14 @@ pub fn text(log: Log, fit: Fit, prediction: Prediction, later: [Row] = []) -> Te
   }
 
   // One bad reading can hold the prediction back, so say where to look for it.
-  if condensing.last_warm_reading(log, later) is some(warm) { report += warm_line(log, warm) }
+  if condensing.last_warm_reading(split) is some(warm) { report += warm_line(log, warm) }
 
   report += cautions(log, fit)
   if prediction is :stays_warm(stage) and draining_stage(fit, stage) is some(lowest) {
     report += drain_caution(log, stage, lowest)
   }
 
-  report + verdict(log, prediction, later)
+  report + verdict(split, prediction)
 }
 
 fn missing_line(log: Log) -> Text {
@@ -221,7 +222,7 @@ fn slowest_link(stages: [Stage<F64>]) -> Size? {
   List.filled_by(stages.size - 1, i => Size(i + 1)).max_by(stage => lag_seconds(stages, stage))
 }
 
-fn verdict(log: Log, prediction: Prediction, later: [Row] = []) -> Text {
+fn verdict(split: SplitLog, prediction: Prediction) -> Text {
   claim if prediction is :at(time) {
     result == "Condensing may start at {timestamp.format(time)}.\n"
       or result.starts_with("Condensing may start at {timestamp.format(time)}, ")
@@ -229,7 +230,8 @@ fn verdict(log: Log, prediction: Prediction, later: [Row] = []) -> Text {
     result.starts_with("No condensing time: ")
   }
 
-  log_end = log.end(later)
+  log = split.fitted
+  log_end = split.end()
   match prediction {
     :at(time) if time > log_end => "Condensing may start at {timestamp.format(time)}, which is {timestamp.format(time - log_end)} after the log ends.\n"
     :at(time) => "Condensing may start at {timestamp.format(time)}.\n"

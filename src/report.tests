@@ -1,5 +1,5 @@
 import random
-import ./fridges { hour, leaky_fridge, log_text, small_fridge }
+import ./fridges { all_fitted, hour, leaky_fridge, log_text, small_fridge }
 import ./parser
 
 expect four_digits(4000.0) == "4000"
@@ -23,7 +23,7 @@ test "the slowest link counts all that hangs below it" {
 }
 
 test "each verdict" {
-  run = parser.parse("t,plate,\n1:00:00,9,9")
+  run = all_fitted(parser.parse("t,plate,\n1:00:00,9,9"))
   expect verdict(run, :at(3600)) == "Condensing may start at 1:00:00.\n"
   expect verdict(run, :at(93_620))
     == "Condensing may start at 26:00:20, which is 25:00:20 after the log ends.\n"
@@ -38,16 +38,16 @@ test "each verdict" {
 }
 
 test "the log ends at the file's last row, even if that isn't fitted and has no readings" {
-  (run, later) = parser.parse("t,plate\n1:00:00,9\n2:00:00,3\n3:00:00,").split_after(hour)
-  expect verdict(run, :at(2 * hour), later) == "Condensing may start at 2:00:00.\n"
-  expect verdict(run, :at(3 * hour), later) == "Condensing may start at 3:00:00.\n"
-  expect verdict(run, :at(3 * hour + 1), later)
+  run = parser.parse("t,plate\n1:00:00,9\n2:00:00,3\n3:00:00,").split_after(hour)
+  expect verdict(run, :at(2 * hour)) == "Condensing may start at 2:00:00.\n"
+  expect verdict(run, :at(3 * hour)) == "Condensing may start at 3:00:00.\n"
+  expect verdict(run, :at(3 * hour + 1))
     == "Condensing may start at 3:00:01, which is 0:00:01 after the log ends.\n"
 }
 
 fn report_on(csv: Str) -> Text {
   run = parser.parse(csv)
-  text(run, fit.to_log(run, 4000.0), :contradicted)
+  text(all_fitted(run), fit.to_log(run, 4000.0), :contradicted)
 }
 
 test "values that a short log can't pin down are marked" {
@@ -124,11 +124,11 @@ test "a stage below the plate may be held up too, but not if its own floor is as
   run = fridges.exact_log(stages, 4 * hour)
   fitted = fit.to_log(run, 4000.0)
   expect fitted.is_floor_assumed == [false, false, true]
-  expect text(run, fitted, :stays_warm(1)).lines().last_items(2) == [
+  expect text(all_fitted(run), fitted, :stays_warm(1)).lines().last_items(2) == [
     "Caution: still may only be held up by mixing, which hasn't leveled off. Log for longer before you call this a stall.",
     "No condensing time: in the fit, still doesn't settle below 10 K within a year.",
   ]
-  expect not text(run, fitted, :stays_warm(2)).contains("held up")
+  expect not text(all_fitted(run), fitted, :stays_warm(2)).contains("held up")
 }
 
 test "a floor that loses its brackets below 10 K is really fitted" {
