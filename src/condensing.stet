@@ -22,6 +22,11 @@ pub fn limit_of(stage: Int) -> F64 {
   if stage == 0 { plate_limit } else { lower_stage_limit }
 }
 
+// The claims' own copy of the limits. If it were merged with `limit_of`, a slip would change both.
+spec fn stated_limit(stage: Int) -> F64 {
+  if stage == 0 { 4.0 } else { 10.0 }
+}
+
 // Of the rows after the fitted ones, only the real readings count.
 pub fn predict(stages: [Stage<F64>], log: SplitLog) -> Prediction {
   require not log.fitted.rows.is_empty()
@@ -46,9 +51,7 @@ pub fn predict(stages: [Stage<F64>], log: SplitLog) -> Prediction {
   claim if succeeds and result is :at(time) {
     every row in all_rows {
       every stage, reading in row.kelvin {
-        if reading is some(kelvin) {
-          row.time < time or kelvin < if stage == 0 { 4.0 } else { 10.0 }
-        }
+        if reading is some(kelvin) { row.time < time or kelvin < stated_limit(stage) }
       }
     }
   }
@@ -93,6 +96,16 @@ pub fn predict(stages: [Stage<F64>], log: SplitLog) -> Prediction {
 
   prediction = decide(fitted, logged)
   :at(time) = prediction else return prediction
+  prove every count: Size {
+    if count < fitted.size and chain.after_steps(stages, count) is some(step) {
+      step.temperatures.kelvin[0] < 4.0 or log_start + step.elapsed < time
+    }
+  } by {
+    prove is_step(fitted[count], stages, count, log_start) and stages.size > 0
+    prove fitted[count].time < time or is_cold(fitted[count])
+    prove fitted[count].time < time or fitted[count].kelvin[0] < stated_limit(0)
+  }
+
   prove every i, row in log.fitted.rows {
     every stage, reading in row.kelvin {
       if row.time >= time and reading is some(kelvin) { kelvin < limit_of(stage) }
@@ -116,20 +129,15 @@ pub data WarmReading { time: Size, stage: Size, is_missing: Bool }
 // Returns the topmost real reading that's too warm in the log's last too-warm row, or else the
 // topmost missing one that counts as too warm. The later rows count as they do in `predict`.
 pub fn last_warm_reading(log: SplitLog) -> WarmReading? {
-  for _, sample in reverse real_samples(log.later.rows) {
-    stage = warm_stage(sample) else continue
-    return WarmReading { time: sample.time, stage, is_missing: false }
+  for _, row in reverse log.later.rows {
+    stage = stage_read_warm(row) else continue
+    return WarmReading { time: row.time, stage, is_missing: false }
   }
 
   for i, sample in reverse samples_of(log.fitted) {
     topmost = warm_stage(sample) else continue
-    for stage, reading in log.fitted.rows[i].kelvin {
-      if reading is some(kelvin) and kelvin >= limit_of(stage) {
-        return WarmReading { time: sample.time, stage, is_missing: false }
-      }
-    }
-
-    return WarmReading { time: sample.time, stage: topmost, is_missing: true }
+    real = stage_read_warm(log.fitted.rows[i])
+    return WarmReading { time: sample.time, stage: real else topmost, is_missing: real is none }
   }
 
   none
@@ -142,8 +150,10 @@ spec fn latest_reading(log: Log, index: Int, stage: Int) -> F64? {
 }
 
 spec fn is_known_cold(log: Log, index: Int, stage: Int) -> Bool {
-  latest_reading(log, index, stage) is some(kelvin) and kelvin < if stage == 0 { 4.0 } else { 10.0 }
+  latest_reading(log, index, stage) is some(kelvin) and kelvin < stated_limit(stage)
 }
+
+const never_read = F64.infinity()
 
 // A missing reading counts as the stage's latest real one, or as too warm if there's been none.
 fn samples_of(log: Log) -> List<Sample> {
@@ -152,7 +162,7 @@ fn samples_of(log: Log) -> List<Sample> {
     result[i].time == row.time and stands_for(result[i].kelvin, log, i)
   }
 
-  var samples = List<Sample>(), latest = List.filled(log.names.size, F64.infinity())
+  var samples = List<Sample>(), latest = List.filled(log.names.size, never_read)
   for index, row in log.rows {
     invariant samples.size == index and stands_for(latest, log, index - 1)
     invariant every i, sample in samples {
@@ -170,13 +180,6 @@ spec fn stands_for(kelvin: [F64], log: Log, index: Int) -> Bool {
   kelvin.size == log.names.size and every stage in 0..kelvin.size {
     (kelvin[stage] < limit_of(stage)) == is_known_cold(log, index, stage)
   }
-}
-
-// Here a missing reading is never too warm.
-fn real_samples(rows: [Row]) -> List<Sample> {
-  rows.map(row => {
-    Sample { time: row.time, kelvin: row.kelvin.map(reading => reading else -F64.infinity()) }
-  })
 }
 
 // Returns every step of the simulation. The curve between two steps is straight, so it's below a
@@ -211,9 +214,7 @@ spec fn is_whole_run(run: [Sample], stages: [Stage<F64>], log_start: Int, log_en
 }
 
 spec fn is_cold(sample: Sample) -> Bool {
-  every i in 0..sample.kelvin.size {
-    sample.kelvin[i] < if i == 0 { 4.0 } else { 10.0 }
-  }
+  every i in 0..sample.kelvin.size { sample.kelvin[i] < stated_limit(i) }
 }
 
 spec fn stays_cold(samples: [Sample], from: Int) -> Bool {
@@ -228,13 +229,6 @@ spec fn is_cold_by(samples: [Sample], time: Int) -> Bool {
 
 fn decide(fitted: [Sample], logged: [Sample]) -> Prediction {
   require not fitted.is_empty(), not logged.is_empty()
-
-  // The plate holds below 4 K from the predicted time on, in the fit and in the log.
-  claim if result is :at(time) {
-    every sample in fitted + logged {
-      if sample.time >= time and sample.kelvin.size > 0 { sample.kelvin[0] < 4.0 }
-    }
-  }
 
   // The time is the first step of the fitted run from which every stage stays cold.
   claim if result is :at(time) {
@@ -254,7 +248,7 @@ fn decide(fitted: [Sample], logged: [Sample]) -> Prediction {
   // A time is withheld only for the reason that's given.
   claim (result is :stays_warm(_)) == not is_cold(fitted[fitted.size - 1])
   claim if result is :stays_warm(stage) {
-    not (fitted[fitted.size - 1].kelvin[stage] < if stage == 0 { 4.0 } else { 10.0 })
+    not (fitted[fitted.size - 1].kelvin[stage] < stated_limit(stage))
   }
 
   // The log overrules the fit just when it ends warm after the fit has got cold for good.
@@ -272,13 +266,15 @@ fn decide(fitted: [Sample], logged: [Sample]) -> Prediction {
   :at(first_step_from(fitted, max(fitted_cold, logged_cold)))
 }
 
+spec fn is_read_cold(row: Row) -> Bool {
+  every stage, reading in row.kelvin {
+    if reading is some(kelvin) { kelvin < stated_limit(stage) }
+  }
+}
+
 spec fn reads_cold(rows: [Row], from: Int) -> Bool {
   every row in rows {
-    every stage, reading in row.kelvin {
-      if row.time >= from and reading is some(kelvin) {
-        kelvin < if stage == 0 { 4.0 } else { 10.0 }
-      }
-    }
+    if row.time >= from { is_read_cold(row) }
   }
 }
 
@@ -301,7 +297,7 @@ fn held_back(time: Size, fitted: [Sample], later: Log) -> Prediction {
     }
   }
 
-  later_cold = cold_from(real_samples(later.rows))
+  later_cold = reads_cold_from(later.rows)
   if later_cold <= time { return :at(time) }
   for stage in 0..later.names.size {
     if ends_warm(later.readings(stage), stage, time) { return :contradicted }
@@ -310,12 +306,36 @@ fn held_back(time: Size, fitted: [Sample], later: Log) -> Prediction {
   :at(first_step_from(fitted, later_cold))
 }
 
+// Returns the first second that comes after every real reading that's too warm.
+fn reads_cold_from(rows: [Row]) -> Int {
+  claim reads_cold(rows, result)
+  claim result == 0 or any row in rows { row.time == result - 1 and not is_read_cold(row) }
+
+  var from = 0
+  for row in rows {
+    if stage_read_warm(row) is not none { from = max(from, row.time + 1) }
+  }
+
+  from
+}
+
+// Returns the topmost stage whose real reading is too warm.
+fn stage_read_warm(row: Row) -> Size? {
+  claim (result is none) == is_read_cold(row)
+
+  for stage, reading in row.kelvin {
+    if reading is some(kelvin) and not (kelvin < limit_of(stage)) { return stage }
+  }
+
+  none
+}
+
 // Whether a stage is too warm at the last moment when it's read, and that's at or after `from`.
 fn ends_warm(readings: [Reading], stage: Size, from: Size) -> Bool {
   claim result == any reading in readings {
     reading.time == readings[readings.size - 1].time
       and reading.time >= from
-      and reading.kelvin >= if stage == 0 { 4.0 } else { 10.0 }
+      and reading.kelvin >= stated_limit(stage)
   }
 
   end = readings.last()?.time else return false

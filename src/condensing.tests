@@ -130,7 +130,7 @@ test "a missing reading is too warm unless the latest real one was cold enough" 
   expect predict_from("0:0:0,3,10\n0:1:0,3,\n0:2:0,3,") == :contradicted
 }
 
-// The ticket's words, read for one cell at a time.
+// A plain model of when a cell counts as too warm: by its stage's latest real reading, if any.
 fn counts_as_warm(run: Log, index: Size, stage: Size) -> Bool {
   real = run.rows[..index + 1].filter_map(row => row.kelvin[stage])
   (real.last() else return true) >= if stage == 0 { 4.0 } else { 10.0 }
