@@ -5,8 +5,9 @@ import sys
 
 sys.dont_write_bytecode = True
 sys.path.insert(0, os.path.join(os.path.dirname(__file__), "..", "test"))
-from fridge import FRIDGE, condensed, cool, log_text, ready_minute, zero_above
-from program import check_values, predicted_minute, report_on
+from helpers.fridge import FRIDGE, condensed, log_text, ready_minute, zero_above
+from helpers.program import check_values, predicted_minute, report_on
+from helpers.smooth import cool
 
 # The most stages, for a month. The lowest ones move together, so noise blurs their values more.
 stages = FRIDGE[:3] + [(1000, 60, 0.1 + 0.02 * i, 4.0) for i in range(5)]

@@ -7,9 +7,9 @@ import sys
 
 sys.dont_write_bytecode = True
 sys.path.insert(0, os.path.join(os.path.dirname(__file__), "..", "test"))
-from fridge import drawn_fridge, log_text
-from program import has_values, report_on
-from stepped import whole_run
+from helpers.fridge import drawn_fridge, log_text
+from helpers.program import has_values, report_on
+from helpers.stepped import whole_run
 
 
 def misses(seed):

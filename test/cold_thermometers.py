@@ -4,9 +4,9 @@ import random
 import sys
 
 sys.dont_write_bytecode = True
-from fridge import drawn_fridge, log_text, read_only_when_cold, ready_minute
-from program import has_values, predicted_minute, report_on
-from stepped import whole_run
+from helpers.fridge import drawn_fridge, log_text, read_only_when_cold, ready_minute
+from helpers.program import has_values, predicted_minute, report_on
+from helpers.stepped import whole_run
 
 
 def judge(seed, noise):

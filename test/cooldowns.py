@@ -3,8 +3,9 @@
 import sys
 
 sys.dont_write_bytecode = True
-from fridge import FRIDGE, condensed, cool, log_text, ready_minute
-from program import check_values, predicted_minute, report_on, run
+from helpers.fridge import FRIDGE, condensed, log_text, ready_minute
+from helpers.program import check_values, predicted_minute, report_on, run
+from helpers.smooth import cool
 
 # Three days, once a minute. The true moment lies within the minute before `ready`.
 rows = cool(FRIDGE, 72 * 60)

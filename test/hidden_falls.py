@@ -4,9 +4,9 @@ import random
 import sys
 
 sys.dont_write_bytecode = True
-from fridge import drawn_fridge, log_text, ready_minute, zero_above
-from program import has_values, predicted_minute, report_on
-from stepped import whole_run
+from helpers.fridge import drawn_fridge, log_text, ready_minute, zero_above
+from helpers.program import has_values, predicted_minute, report_on
+from helpers.stepped import whole_run
 
 
 def far_knees(seed):

@@ -4,8 +4,9 @@ import random
 import sys
 
 sys.dont_write_bytecode = True
-from fridge import cool, drawn_fridge, log_text, ready_minute
-from program import has_values, predicted_minute, report_on
+from helpers.fridge import drawn_fridge, log_text, ready_minute
+from helpers.program import has_values, predicted_minute, report_on
+from helpers.smooth import cool
 
 # In the chain's 20-second steps, a knee of 68 K follows seed 1's log better than the true one of
 # 50 K does, so that knee has to be marked.

@@ -4,9 +4,9 @@ import random
 import sys
 
 sys.dont_write_bytecode = True
-from fridge import drawn_fridge, log_text
-from program import report_on, table_rows
-from stepped import whole_run
+from helpers.fridge import drawn_fridge, log_text
+from helpers.program import report_on, table_rows
+from helpers.stepped import whole_run
 
 
 def check_stall(text, stages):

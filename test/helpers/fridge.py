@@ -1,4 +1,4 @@
-"""Makes cooldown logs for the scripts, by a method that shares nothing with the program's."""
+"""Makes up fridges, and turns a simulation's rows into a log. It shares nothing with the program."""
 import math
 import random
 
@@ -21,24 +21,6 @@ def drawn_fridge(rng):
 def capacity(stage, kelvin):
     at_room, knee = stage[:2]
     return at_room * (kelvin / math.hypot(kelvin, knee) * math.hypot(300, knee) / 300) ** 3
-
-
-def cool(stages, minutes):
-    """Returns the temperatures once a minute, by explicit steps short enough to be stable."""
-    kelvin = [295.0] * len(stages)
-    links = [stage[2] for stage in stages] + [0]
-    rows = [kelvin]
-    for _ in range(minutes):
-        left = 60.0
-        while left > 0 and any(t - stage[3] > 1e-6 for t, stage in zip(kelvin, stages)):
-            excess = [0] + [t - stage[3] for t, stage in zip(kelvin, stages)] + [0]
-            up = [link * (excess[i + 1] - excess[i]) for i, link in enumerate(links)]
-            held = [capacity(stage, t) for t, stage in zip(kelvin, stages)]
-            step = min(left, 5, *(0.5 * c / (links[i] + links[i + 1]) for i, c in enumerate(held)))
-            kelvin = [t + step * (up[i + 1] - up[i]) / held[i] for i, t in enumerate(kelvin)]
-            left -= step
-        rows.append(kelvin)
-    return rows
 
 
 def ready_minute(rows):

@@ -1,7 +1,7 @@
 """Cools a fridge in the chain's own steps, so that an exact log has to give its exact values."""
 import math
 
-from fridge import capacity
+from .fridge import capacity
 
 
 def heat(stage, kelvin):
