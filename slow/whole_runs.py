@@ -7,7 +7,7 @@ import sys
 
 sys.dont_write_bytecode = True
 sys.path.insert(0, os.path.join(os.path.dirname(__file__), "..", "test"))
-from helpers.fridge import drawn_fridge, log_text
+from helpers.fridge import drawn_fridge, log_text, numbered
 from helpers.program import has_values, report_on
 from helpers.stepped import whole_run
 
@@ -17,7 +17,7 @@ def misses(seed):
     stages = drawn_fridge(random.Random(seed))
     rows, found = whole_run(stages), []
     for noise, share in [(0, 0.01), (0.002, 0.25)]:
-        report = report_on(log_text(rows, [f"s{i}" for i in range(len(stages))], noise))
+        report = report_on(log_text(rows, numbered(stages), noise))
         if not has_values(report, stages, share, may_be_marked=noise > 0):
             found.append(f"seed {seed}, noise {noise}: {stages}\n{report}")
     return found

@@ -4,8 +4,8 @@ import random
 import sys
 
 sys.dont_write_bytecode = True
-from helpers.fridge import drawn_fridge, log_text, read_only_when_cold, ready_minute
-from helpers.program import has_values, predicted_minute, report_on
+from helpers.fridge import drawn_fridge, log_text, numbered, read_only_when_cold, ready_minute
+from helpers.program import has_values, is_on_time, report_on
 from helpers.stepped import whole_run
 
 
@@ -14,12 +14,10 @@ def judge(seed, noise):
     rng = random.Random(seed)
     stages = drawn_fridge(rng)
     rows = whole_run(stages)
-    names = [f"s{i}" for i in range(len(stages))]
-    report = report_on(log_text(read_only_when_cold(rows, rng), names, noise, rng.choice([1, 5])))
+    report = report_on(log_text(read_only_when_cold(rows, rng), numbered(stages), noise, rng.choice([1, 5])))
 
-    # The true moment lies within the minute before `ready`. The chain's steps lengthen as it goes.
-    ready = ready_minute(rows)
-    has_time = "may start" in report and ready - 1 <= predicted_minute(report) <= ready + 2 + ready / 4000
+    # The chain's steps lengthen as it goes.
+    has_time = is_on_time(report, rows, late=2 + ready_minute(rows) / 4000)
     return has_time, has_values(report, stages, 0.25, may_be_marked=True), f"{seed}: {stages}\n{report}"
 
 

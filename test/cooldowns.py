@@ -4,15 +4,15 @@ import sys
 
 sys.dont_write_bytecode = True
 from helpers.fridge import FRIDGE, condensed, log_text, ready_minute
-from helpers.program import check_values, predicted_minute, report_on, run
+from helpers.program import WITH_LAGS, has_values, is_on_time, predicted_minute, report_on, run
 from helpers.smooth import cool
 
-# Three days, once a minute. The true moment lies within the minute before `ready`.
+# Three days, once a minute.
 rows = cool(FRIDGE, 72 * 60)
 ready = ready_minute(rows)
 report = report_on(log_text(rows), "--plate-capacity", "8000")
-check_values(report, FRIDGE, 0.01, scale=2)
-assert ready - 1 <= predicted_minute(report) <= ready + 2, report
+assert has_values(report, FRIDGE, 0.01, may_be_marked=True, headings=WITH_LAGS, scale=2), report
+assert is_on_time(report, rows), report
 assert "Caution" not in report, report
 
 # With --until, a month of rows after condensing changes nothing.
@@ -27,7 +27,7 @@ assert abs(predicted_minute(report) - ready) < 60, report
 # A search that doesn't fit the warm end first runs out of iterations on this fridge.
 stages = [(4000, 85, 0.088, 2.794), (797, 99, 0.102, 3.469), (2075, 75, 0.279, 3.918), (714, 83, 0.105, 3.987)]
 report = report_on(log_text(cool(stages, 50 * 60)))
-check_values(report, stages, 0.05)
+assert has_values(report, stages, 0.05, may_be_marked=True, headings=WITH_LAGS), report
 assert "still improving" not in report, report
 
 # The longest gap costs little.

@@ -4,8 +4,8 @@ import random
 import sys
 
 sys.dont_write_bytecode = True
-from helpers.fridge import drawn_fridge, log_text, ready_minute, zero_above
-from helpers.program import has_values, predicted_minute, report_on
+from helpers.fridge import drawn_fridge, log_text, numbered, zero_above
+from helpers.program import has_values, is_on_time, report_on
 from helpers.stepped import whole_run
 
 
@@ -23,13 +23,10 @@ for stages, stage, limit, noise in [
     (drawn_fridge(random.Random(1)), 2, 30, 0.002),
 ]:
     rows = whole_run(stages)
-    ready = ready_minute(rows)
     logged = zero_above(rows, stage, limit)
-    report = report_on(log_text(logged, [f"s{i}" for i in range(len(stages))], noise))
+    report = report_on(log_text(logged, numbered(stages), noise))
     assert has_values(report, stages, 0.25 if noise else 0.01, may_be_marked=False), (stages, report)
-
-    # The true moment lies within the minute before `ready`.
-    assert ready - 1 <= predicted_minute(report) <= ready + 2, (ready, report)
+    assert is_on_time(report, rows), (stages, report)
 
 # Each of these needs one more start, from a slow link or from the best fit with a knee moved.
 for seed, hidden, limit, noise, every in [(5252, [2], 20, 0, 1), (5003, [3, 4], 20, 0.002, 1), (5084, [1], 10, 0, 1)]:
@@ -37,6 +34,6 @@ for seed, hidden, limit, noise, every in [(5252, [2], 20, 0, 1), (5003, [3, 4], 
     logged = rows = whole_run(stages)
     for stage in hidden:
         logged = zero_above(logged, stage, limit)
-    report = report_on(log_text(logged, [f"s{i}" for i in range(len(stages))], noise, every))
+    report = report_on(log_text(logged, numbered(stages), noise, every))
     assert has_values(report, stages, 0.25 if noise else 0.01, may_be_marked=noise > 0), (stages, report)
-    assert ready_minute(rows) - 1 <= predicted_minute(report) <= ready_minute(rows) + 2, report
+    assert is_on_time(report, rows), (stages, report)

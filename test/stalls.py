@@ -4,8 +4,8 @@ import random
 import sys
 
 sys.dont_write_bytecode = True
-from helpers.fridge import drawn_fridge, log_text
-from helpers.program import report_on, table_rows
+from helpers.fridge import drawn_fridge, log_text, numbered
+from helpers.program import report_on, table
 from helpers.stepped import whole_run
 
 
@@ -13,8 +13,8 @@ def check_stall(text, stages):
     report = report_on(text)
     verdict = "No condensing time: in the fit, s0 doesn't settle below 4 K within a year.\n"
     assert report.endswith(verdict), (stages, report)
-    for line, stage in zip(table_rows(report), stages):
-        floor = line.split()[6]
+    for cells, stage in zip(table(report), stages, strict=True):
+        floor = cells["floor"]
         assert not floor.startswith("(") and abs(float(floor) / stage[3] - 1) < 0.02, (stages, report)
 
 
@@ -28,7 +28,7 @@ def cut_once_stopped(text):
 
 
 stages = [(4000, 50, 0.18, 7), (4800, 50, 0.16, 7.2), (3500, 95, 1.2, 7.4), (1800, 60, 0.1, 7.6), (1300, 60, 0.04, 7.8)]
-check_stall(log_text(whole_run(stages)[: 72 * 60 + 1], [f"s{i}" for i in range(5)]), stages)
+check_stall(log_text(whole_run(stages)[: 72 * 60 + 1], numbered(stages)), stages)
 
 # However long the run was, the first row that shows the stall is enough. The plates stop at 4.2 to 17 K.
 for seed in range(12):
@@ -36,5 +36,5 @@ for seed in range(12):
     healthy = drawn_fridge(rng)
     rise = 4.2 * 4 ** rng.random() - healthy[0][3]
     stages = [(*stage[:3], stage[3] + rise) for stage in healthy]
-    text = log_text(whole_run(stages), [f"s{i}" for i in range(len(stages))], 0.002 * (seed % 2))
+    text = log_text(whole_run(stages), numbered(stages), 0.002 * (seed % 2))
     check_stall(cut_once_stopped(text), stages)

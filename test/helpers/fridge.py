@@ -18,6 +18,10 @@ def drawn_fridge(rng):
     return stages
 
 
+def lag_seconds(stages, index):
+    return sum(below[0] for below in stages[index:]) / stages[index][2]
+
+
 def capacity(stage, kelvin):
     at_room, knee = stage[:2]
     return at_room * (kelvin / math.hypot(kelvin, knee) * math.hypot(300, knee) / 300) ** 3
@@ -45,6 +49,10 @@ def read_only_when_cold(rows, rng):
 def condensed(rows, minutes):
     """Returns the rows, and then more with the lower stages at 0.85 K and the lowest at 12 mK."""
     return rows + [[rows[-1][0]] + [0.85] * (len(rows[0]) - 2) + [0.012]] * minutes
+
+
+def numbered(stages):
+    return [f"s{i}" for i in range(len(stages))]
 
 
 def log_text(rows, names=NAMES, noise=0.002, every=1):

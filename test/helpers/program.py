@@ -3,6 +3,8 @@ import os
 import re
 import subprocess
 
+from .fridge import lag_seconds, ready_minute
+
 
 def run(text, *options):
     command = [os.environ["PROGRAM"], *options]
@@ -20,23 +22,37 @@ def predicted_minute(report):
     return int(hours) * 60 + int(minutes) + int(seconds) / 60
 
 
-def table_rows(report):
-    return report.split("\n\n")[1].splitlines()[2:]
+def is_on_time(report, rows, late=2):
+    """Whether the report has a time, at most `late` minutes after the first row that's ready.
+
+    The true moment lies within the minute before that row."""
+    ready = ready_minute(rows)
+    return "may start" in report and ready - 1 <= predicted_minute(report) <= ready + late
 
 
-def has_values(report, stages, share, may_be_marked):
-    """Whether each capacity, knee and conductance is within `share` of the truth."""
+def table(report):
+    """Returns each stage's cells by their headings, apart from its name, which may hold spaces."""
+    header, _units, *lines = report.split("\n\n")[1].splitlines()
+    headings = header.split()[1:]
+    return [dict(zip(headings, line.split()[-len(headings) :])) for line in lines]
+
+
+WITH_KNEES = ["capacity", "knee", "conductance"]
+WITH_LAGS = ["capacity", "conductance", "lag"]
+
+
+def has_values(report, stages, share, may_be_marked, headings=WITH_KNEES, scale=1):
+    """Whether each stage's cells under `headings` are within `share` of the truth."""
+
+    def is_right(cell, truth):
+        return may_be_marked if cell.startswith("~") else abs(float(cell) / truth - 1) < share
+
+    truths = [
+        {"capacity": at_room * scale, "knee": knee, "conductance": link * scale, "lag": lag_seconds(stages, i) / 3600}
+        for i, (at_room, knee, link, _) in enumerate(stages)
+    ]
     return all(
-        may_be_marked if cell.startswith("~") else abs(float(cell) / truth - 1) < share
-        for line, stage in zip(table_rows(report), stages)
-        for cell, truth in zip(line.split()[1:4], stage)
+        is_right(cells[heading], truth[heading])
+        for cells, truth in zip(table(report), truths, strict=True)
+        for heading in headings
     )
-
-
-def check_values(report, stages, share, scale=1):
-    """Every lag is within `share` of the truth, and so is every other value that isn't marked."""
-    for i, (capacity, _, conductance, _) in enumerate(stages):
-        cells = table_rows(report)[i].split()[-7:]
-        lag = sum(stage[0] for stage in stages[i:]) / conductance / 3600
-        for cell, truth in [(cells[0], capacity * scale), (cells[2], conductance * scale), (cells[3], lag)]:
-            assert cell.startswith("~") or abs(float(cell) / truth - 1) < share, report
