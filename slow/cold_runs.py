@@ -7,7 +7,7 @@ import sys
 
 sys.dont_write_bytecode = True
 sys.path.insert(0, os.path.join(os.path.dirname(__file__), "..", "test"))
-from cold_thermometers import judge
+from helpers.cold_run import judge
 
 if __name__ == "__main__":
     for noise, most_wrong in [(0, 0), (0.002, 4)]:
