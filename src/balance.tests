@@ -1,5 +1,7 @@
 import random
-import ./fridges { drawn_fridge, exact_log, hour, log_text, seconds_to_floors, small_fridge }
+import ./fridges {
+  drawn_fridge, exact_log, exact_text, hour, log_text, seconds_to_floors, small_fridge,
+}
 import ./log { Log }
 import ./parser
 
@@ -12,7 +14,7 @@ fn estimates_of(run: Log, stages: [Stage<F64>]) -> List<List<Stage<F64>>> {
 test "a log of every step balances at the fridge's own values" (seed: u8) {
   var rng = random.new(seed)
   stages = drawn_fridge(edit rng)
-  run = parser.parse(log_text(stages, seconds_to_floors(stages), (_, kelvin) => kelvin, 20))
+  run = parser.parse(exact_text(stages, seconds_to_floors(stages), 20))
   for i, found in estimates_of(run, stages)[0] {
     expect found.capacity.is_near(stages[i].capacity, stages[i].capacity * 1e-3)
     expect found.knee.is_near(stages[i].knee, stages[i].knee * 1e-3)

@@ -1,5 +1,7 @@
 import random
-import ./fridges { all_fitted, drawn_fridge, exact_log, hour, small_fridge }
+import ./fridges {
+  all_fitted, drawn_fridge, exact_log, exact_text, hour, seconds_to_floors, small_fridge,
+}
 import ./parser
 import ./plain_chain { step_seconds }
 import ./timestamp
@@ -102,7 +104,7 @@ test "a log that lies on the fitted curve gets the same time, whatever second it
 ) {
   var rng = random.new(seed)
   stages = drawn_fridge(edit rng)
-  start = fridges.log_text(stages, 0, (_, kelvin) => kelvin)
+  start = exact_text(stages, 0)
   :at(time) = predict(stages, fitted_log(start)) else panic("no time")
 
   steps = plain_chain.cool(stages, Size(time + step_seconds))
@@ -267,7 +269,7 @@ test "wherever the fit ends, a file that ends with its plate stalled gets no tim
     Stage { ..stage, conductance: stage.conductance * 20.0, floor: stage.floor + rise }
   })
 
-  seconds = Size(2 * fridges.seconds_to_floors(stalled))
+  seconds = Size(2 * seconds_to_floors(stalled))
   run = exact_log(stalled, seconds).split_after(timestamp.Seconds(rng.below(seconds / 2)))
   expect predict(healthy, all_fitted(run.fitted)) is :at(_)
   expect predict(healthy, run) == :stalls_later

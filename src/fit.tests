@@ -1,7 +1,10 @@
 import random
 import ./condensing
 import ./plain_chain
-import ./fridges { all_fitted, drawn_fridge, exact_log, hour, leaky_fridge, log_text, small_fridge }
+import ./fridges {
+  all_fitted, drawn_fridge, exact_log, exact_text, hour, leaky_fridge, log_text, noisy_text,
+  seconds_to_floors, small_fridge,
+}
 import ./parser
 import ./unknowns { values_of }
 
@@ -19,10 +22,8 @@ test "an exact log gives back the fridge's values" {
 
 // The log goes on for up to half as long again after the fridge is cold.
 fn whole_run(stages: [Stage<F64>], noise: F64, interval: Size, edit rng: random.Rng) -> Log {
-  seconds = Size(fridges.seconds_to_floors(stages) * rng.between(100, 150) / 100 + 60)
-  parser.parse(
-    log_text(stages, seconds, (_, kelvin) => kelvin * (1.0 + noise * rng.normal()), interval)
-  )
+  seconds = Size(seconds_to_floors(stages) * rng.between(100, 150) / 100 + 60)
+  parser.parse(noisy_text(stages, seconds, noise, edit rng, interval))
 }
 
 test "any fridge's whole run gives back its values" (seed: u8) {
@@ -77,7 +78,7 @@ test "while a slow stage drains into the plate, each value is found or marked" {
     Stage { capacity: 2500.0, knee: 60.0, conductance: 0.02, floor: 3.0, start: 295.0 },
   ]
 
-  expect_within_or_marked(log_text(stages, 6 * hour, (_, kelvin) => kelvin), stages, 1.25)
+  expect_within_or_marked(exact_text(stages, 6 * hour), stages, 1.25)
 }
 
 // Its floors are the assumed ones, so they're no excuse for a wrong value.
@@ -90,7 +91,7 @@ fn usual_fridge(edit rng: random.Rng) -> List<Stage<F64>> {
 fn expect_far_values_marked(stages: [Stage<F64>], minutes: Int, noise: F64, edit rng: random.Rng) {
   var seconds = Size(minutes * 60)
   loop {
-    text = log_text(stages, seconds, (_, kelvin) => kelvin * (1.0 + noise * rng.normal()), 60)
+    text = noisy_text(stages, seconds, noise, edit rng, 60)
     if floors.has_cooled(parser.parse(text).readings(0)) {
       return expect_within_or_marked(text, stages, 2.0)
     }
@@ -260,10 +261,7 @@ test "wherever a fridge stalls, its floors are found and it gets no condensing t
   set_time_limit(120s)
   stages = leaky_fridge(F64(start), F64(start * stall) / 100.0)
   var rng = random.new(seed)
-  run = parser.parse(log_text(stages, 8 * hour, (_, kelvin) => {
-    if is_noisy { kelvin * (1.0 + 0.002 * rng.normal()) } else { kelvin }
-  }))
-
+  run = parser.parse(noisy_text(stages, 8 * hour, if is_noisy { 0.002 } else { 0.0 }, edit rng))
   fit = to_log(run, 4000.0)
   expect condensing.predict(fit.stages, all_fitted(run)) == :stays_warm(0)
 
@@ -302,10 +300,8 @@ test "a stall just over 4 K from room temperature gets its floors and no condens
   })
 
   noise = if seed % 2 == 0 { 0.0 } else { 0.002 }
-  seconds = Size(fridges.seconds_to_floors(stages) * rng.between(120, 200) / 100)
-  run = parser.parse(
-    log_text(stages, seconds, (_, kelvin) => kelvin * (1.0 + noise * rng.normal()), 60)
-  )
+  seconds = Size(seconds_to_floors(stages) * rng.between(120, 200) / 100)
+  run = parser.parse(noisy_text(stages, seconds, noise, edit rng, 60))
 
   fit = to_log(run, 4000.0)
   expect condensing.predict(fit.stages, all_fitted(run)) == :stays_warm(0)
@@ -317,7 +313,7 @@ test "a stall just over 4 K from room temperature gets its floors and no condens
 
 // Keeps a row every 20 seconds from `from` to `to`, and otherwise a row every ten minutes.
 fn log_with_burst(stages: [Stage<F64>], seconds: Size, from: Int, to: Int) -> Log {
-  lines = log_text(stages, seconds, (_, kelvin) => kelvin, 20).lines().map(line => "{line}\n")
+  lines = exact_text(stages, seconds, 20).lines().map(line => "{line}\n")
   var text = copy lines[0]
   for i, line in lines[1..] {
     if i * 20 % 600 == 0 or from <= i * 20 <= to { text += line }
@@ -333,7 +329,7 @@ test "a stall that was logged faster at first gets its floors and no condensing 
   stages = usual_fridge(edit rng).map(stage => Stage { ..stage, floor: stage.floor + rise })
 
   // The log only shows the stall if it has a row at the floors before its last tenth.
-  first_flat_row = fridges.seconds_to_floors(stages).round_up(600)
+  first_flat_row = seconds_to_floors(stages).round_up(600)
   seconds = Size((first_flat_row * rng.between(112, 150) / 100).round_up(600))
   run = log_with_burst(stages, seconds, 0, seconds * rng.between(10, 50) / 100)
   fit = to_log(run, 4000.0)
@@ -345,7 +341,7 @@ test "a healthy fridge that's logged faster at the end still gets a time" (seed:
   set_time_limit(120s)
   var rng = random.new(seed)
   stages = usual_fridge(edit rng)
-  seconds = Size(fridges.seconds_to_floors(stages) * rng.between(50, 80) / 100)
+  seconds = Size(seconds_to_floors(stages) * rng.between(50, 80) / 100)
   run = log_with_burst(stages, seconds, seconds - rng.between(60, 300), seconds)
   fit = to_log(run, 4000.0)
   expect fit.is_floor_assumed == List.filled_by(stages.size, i => run.last_kelvin(i) >= 10.0)
@@ -407,7 +403,7 @@ test "a whole run gives back its values, whichever readings drop out" (seed: u8)
   var rng = random.new(seed)
   stages = drawn_fridge(edit rng)
   share = 0.7 * rng.float()
-  text = log_text(stages, fridges.seconds_to_floors(stages) * 3 / 2, (_, kelvin) => {
+  text = log_text(stages, seconds_to_floors(stages) * 3 / 2, (_, kelvin) => {
     if kelvin < 295.0 and rng.float() < share { 0.0 } else { kelvin }
   }, 20)
 

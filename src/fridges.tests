@@ -71,8 +71,23 @@ pub fn log_text(
   text
 }
 
+pub fn exact_text(stages: [Stage<F64>], seconds: Size, interval: Size = 300) -> Text {
+  log_text(stages, seconds, (_, kelvin) => kelvin, interval)
+}
+
+// `noise` is each reading's standard deviation, as a share of it.
+pub fn noisy_text(
+  stages: [Stage<F64>],
+  seconds: Size,
+  noise: F64,
+  edit rng: random.Rng,
+  interval: Size = 300,
+) -> Text {
+  log_text(stages, seconds, (_, kelvin) => kelvin * (1.0 + noise * rng.normal()), interval)
+}
+
 pub fn exact_log(stages: [Stage<F64>], seconds: Size) -> Log {
-  parser.parse(log_text(stages, seconds, (_, kelvin) => kelvin))
+  parser.parse(exact_text(stages, seconds))
 }
 
 pub fn all_fitted(log: Log) -> SplitLog { log.split_after(timestamp.latest) }

@@ -1,11 +1,11 @@
 import random
 import server/scenarios { CommandResult, run_command }
 import ./chain { Stage }
-import ./fridges { drawn_fridge, hour, log_text, seconds_to_floors, small_fridge }
+import ./fridges { drawn_fridge, exact_text, hour, noisy_text, seconds_to_floors, small_fridge }
 import ./plain_chain { step_seconds }
 
 fn with_tool(scene: fn()) {
-  whole_run = log_text(small_fridge(), 8 * hour, (_, kelvin) => kelvin)
+  whole_run = exact_text(small_fridge(), 8 * hour)
   scenarios.run(main, autostart: false, files: [("run.csv", whole_run)], scene)
 }
 
@@ -37,7 +37,7 @@ test "a whole run's report" with scenarios {
 }
 
 test "a clock that starts at 100 hours moves the times, and nothing else" with scenarios {
-  input = log_text(small_fridge(), 8 * hour, (_, kelvin) => kelvin).trim().replace("\n", "\n10")
+  input = exact_text(small_fridge(), 8 * hour).trim().replace("\n", "\n10")
   later = whole_report
     .replace("from 0:00:00 to 8:00:00", "from 100:00:00 to 108:00:00")
     .replace("at 4:00:", "at 104:00:")
@@ -127,7 +127,7 @@ test "a plate that has cooled just enough gets its floor and no condensing time"
 
 test "a forecast that a heat leak will spoil is shown to rest on assumed floors" with scenarios {
   stages = small_fridge().map(stage => Stage { ..stage, floor: 12.0, start: 295.0 })
-  input = log_text(stages, 3 * hour, (_, kelvin) => kelvin)
+  input = exact_text(stages, 3 * hour)
   with_tool(() => {
     printed = run_command("", input: input).stdout
     expect printed.lines()[4..7].all(line => line.contains(" (3.000) "))
@@ -136,8 +136,7 @@ test "a forecast that a heat leak will spoil is shown to rest on assumed floors"
 }
 
 test "a warm reading late in the log holds the time back, and is pointed out" with scenarios {
-  input = log_text(small_fridge(), 5 * hour, (_, kelvin) => kelvin)
-    + "5:05:00,3.2,3.6,10\n5:10:00,3.2,3.6,4.5\n"
+  input = exact_text(small_fridge(), 5 * hour) + "5:05:00,3.2,3.6,10\n5:10:00,3.2,3.6,4.5\n"
   with_tool(() => {
     expect run_command("", input: input).stdout.lines().last_items(2)
       == ["Last reading that's too warm: mixing, at 5:05:00.", "Condensing may start at 5:05:20."]
@@ -145,7 +144,7 @@ test "a warm reading late in the log holds the time back, and is pointed out" wi
 }
 
 test "a log that ends seconds before the fridge is cold gets its time" with scenarios {
-  input = log_text(small_fridge(), 4 * hour, (_, kelvin) => kelvin) + "4:00:01,4.288,6.813,12.432\n"
+  input = exact_text(small_fridge(), 4 * hour) + "4:00:01,4.288,6.813,12.432\n"
   with_tool(() => {
     expect run_command("", input: input).stdout.lines().last()
       == "Condensing may start at 4:00:20, which is 0:00:19 after the log ends."
@@ -198,7 +197,7 @@ test "the printed values, simulated again, get cold at the printed time" (seed: 
   stages = drawn_fridge(edit rng)
   seconds = Size(seconds_to_floors(stages) * rng.between(50, 130) / 100)
   noise = if seed % 2 == 0 { 0.0 } else { 0.002 }
-  input = log_text(stages, seconds, (_, kelvin) => kelvin * (1.0 + noise * rng.normal()), 120)
+  input = noisy_text(stages, seconds, noise, edit rng, 120)
   scenarios.run(main, autostart: false, () => {
     report = run_command("", input: input).stdout
     steps = plain_chain.cool_to_floors(printed_stages(report, stages.size))
@@ -247,7 +246,7 @@ test "the plate's capacity is a positive number" with scenarios {
 }
 
 test "--stages picks the stages out of a logger's columns" with scenarios {
-  input = log_text(small_fridge(), 8 * hour, (_, kelvin) => kelvin).lines().map(line => {
+  input = exact_text(small_fridge(), 8 * hour).lines().map(line => {
     cells = line.split(',').list()
     "{cells[0]},{cells[3]},idle,{cells[1]},{cells[2]}{",-1".repeat(9)}\n"
   })
@@ -421,7 +420,7 @@ test "--until takes a timestamp that isn't before --from's" with scenarios {
 }
 
 test "a warm plate after --until holds the time back, and is pointed out" with scenarios {
-  input = log_text(small_fridge(), 5 * hour, (_, kelvin) => kelvin) + "6:00:00,4,0.85,0.012\n"
+  input = exact_text(small_fridge(), 5 * hour) + "6:00:00,4,0.85,0.012\n"
   with_tool(() => {
     cold_again = run_command("--until 5:00:00", input: input + "7:00:00,3.2,0.85,0.012\n")
     expect cold_again.stdout.lines().last_items(2)
@@ -446,7 +445,7 @@ test "whatever follows --until, the fit is that of the log cut by hand" (seed: u
   set_time_limit(120s)
   var rng = random.new(seed)
   hours = rng.between(3, 6)
-  cut = log_text(small_fridge(), hours * hour, (_, kelvin) => kelvin * (1.0 + 0.002 * rng.normal()))
+  cut = noisy_text(small_fridge(), hours * hour, 0.002, edit rng)
   later = List.filled_by(rng.between(1, 9), i => {
     cells = List.filled_by(3, _ => ["", "0.012", "3", "4", "300", "1e300"][rng.below(6)])
     "{hours + i}:00:01,{cells.join(",")}\n"

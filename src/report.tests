@@ -1,5 +1,7 @@
 import random
-import ./fridges { all_fitted, hour, leaky_fridge, log_text, small_fridge }
+import ./fridges {
+  all_fitted, exact_log, exact_text, hour, leaky_fridge, log_text, noisy_text, small_fridge,
+}
 import ./parser
 
 expect four_digits(4000.0) == "4000"
@@ -80,9 +82,7 @@ test "wherever a log ends, just the floors that were assumed are in brackets" (
 ) {
   set_time_limit(120s)
   var rng = random.new(seed)
-  lines = report_on(log_text(leaky_fridge(295.0, F64(floor)), (rows - 1) * 300, (_, kelvin) => {
-    kelvin * (1.0 + 0.002 * rng.normal())
-  }))
+  lines = report_on(noisy_text(leaky_fridge(295.0, F64(floor)), (rows - 1) * 300, 0.002, edit rng))
     .lines()
     .map(line => "{line}")
 
@@ -108,7 +108,7 @@ test "in the longest chain, every floor below a weak link is in brackets, and no
     Stage { capacity: 1000.0, knee: 65.0, conductance, floor: 20.0, start: 295.0 }
   })
 
-  lines = report_on(log_text(stages, 2 * hour, (_, kelvin) => kelvin)).lines().map(line => "{line}")
+  lines = report_on(exact_text(stages, 2 * hour)).lines().map(line => "{line}")
   for i, line in lines[4..12] {
     cell = line.words().list()[6]
     expect (cell.starts_with("(") and cell.ends_with(")")) == (i >= weak)
@@ -121,7 +121,7 @@ test "a stage below the plate may be held up too, but not if its own floor is as
   var stages = small_fridge()
   stages[1].floor = 15.0
   stages[2].conductance = 0.0005
-  run = fridges.exact_log(stages, 4 * hour)
+  run = exact_log(stages, 4 * hour)
   fitted = fit.to_log(run, 4000.0)
   expect fitted.is_floor_assumed == [false, false, true]
   expect text(all_fitted(run), fitted, :stays_warm(1)).lines().last_items(2) == [
@@ -134,7 +134,7 @@ test "a stage below the plate may be held up too, but not if its own floor is as
 test "a floor that loses its brackets below 10 K is really fitted" {
   // The log ends with the stage at about 9 K, and still falling.
   stages = [Stage { capacity: 4000.0, knee: 1.0, conductance: 2.0, floor: 5.0, start: 295.0 }]
-  printed = report_on(log_text(stages, 8700, (_, kelvin) => kelvin))
+  printed = report_on(exact_text(stages, 8700))
   expect printed.lines()[4].words().list()[6] == "5.000"
 }
 
