@@ -3,6 +3,7 @@ import server/scenarios { CommandResult, run_command }
 import ./chain { Stage }
 import ./fridges { drawn_fridge, exact_text, hour, noisy_text, seconds_to_floors, small_fridge }
 import ./plain_chain { step_seconds }
+import ./printed { column, printed_stages }
 
 fn with_tool(scene: fn()) {
   whole_run = exact_text(small_fridge(), 8 * hour)
@@ -130,7 +131,7 @@ test "a forecast that a heat leak will spoil is shown to rest on assumed floors"
   input = exact_text(stages, 3 * hour)
   with_tool(() => {
     printed = run_command("", input: input).stdout
-    expect printed.lines()[4..7].all(line => line.contains(" (3.000) "))
+    expect column(printed, "floor") == ["(3.000)", "(3.000)", "(3.000)"]
     expect printed.count("Caution: floors in brackets are assumed.") == 1
   })
 }
@@ -150,24 +151,6 @@ test "a log that ends seconds before the fridge is cold gets its time" with scen
       == "Condensing may start at 4:00:20, which is 0:00:19 after the log ends."
   })
 }
-
-fn printed_stages(report: Str, count: Size) -> List<Stage<F64>> {
-  report.lines()[4..4 + count].map(line => {
-    cells = line.words().list()[1..].map(cell => {
-      cell.trim_chars(markings).to_float() else panic("not a number")
-    })
-
-    Stage {
-      capacity: cells[0],
-      knee: cells[1],
-      conductance: cells[2],
-      start: cells[4],
-      floor: cells[5],
-    }
-  })
-}
-
-const markings = ascii_set("~()")
 
 fn seconds_of(time: Str) -> Int {
   fields = time.split(':').map(field => field.to_int() else panic("not a number"))
@@ -200,7 +183,9 @@ test "the printed values, simulated again, get cold at the printed time" (seed: 
   input = noisy_text(stages, seconds, noise, edit rng, 120)
   scenarios.run(main, autostart: false, () => {
     report = run_command("", input: input).stdout
-    steps = plain_chain.cool_to_floors(printed_stages(report, stages.size))
+    found = printed_stages(report)
+    expect found.size == stages.size
+    steps = plain_chain.cool_to_floors(found)
     last_warm_step =
       steps.find_last_where(kelvin => is_too_warm(kelvin)) else panic("it starts warm")
     last_warm_row = last_warm_row_seconds(input)

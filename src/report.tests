@@ -3,6 +3,7 @@ import ./fridges {
   all_fitted, exact_log, exact_text, hour, leaky_fridge, log_text, noisy_text, small_fridge,
 }
 import ./parser
+import ./printed { column, is_bracketed, number_in }
 
 expect four_digits(4000.0) == "4000"
 expect four_digits(123_456.7) == "123457"
@@ -82,18 +83,13 @@ test "wherever a log ends, just the floors that were assumed are in brackets" (
 ) {
   set_time_limit(120s)
   var rng = random.new(seed)
-  lines = report_on(noisy_text(leaky_fridge(295.0, F64(floor)), (rows - 1) * 300, 0.002, edit rng))
-    .lines()
-    .map(line => "{line}")
+  stages = leaky_fridge(295.0, F64(floor))
+  printed = report_on(noisy_text(stages, (rows - 1) * 300, 0.002, edit rng))
+  cells = column(printed, "floor")
+  expect cells.size == 2 and cells.all(cell => is_bracketed(cell) == (number_in(cell) < 4.0))
 
-  cells = lines[4..6].map(line => "{line.words().list()[6]}")
-  for cell in cells {
-    kelvin = cell.trim_prefix("(").trim_suffix(")").to_float() else panic("not a number")
-    expect (cell.starts_with("(") and cell.ends_with(")")) == (kelvin < 4.0)
-  }
-
-  caution_lines = lines.filter(line => line.starts_with("Caution"))
-  has_brackets = cells.any(cell => cell.starts_with("("))
+  caution_lines = printed.lines().filter(line => line.starts_with("Caution"))
+  has_brackets = cells.any(cell => is_bracketed(cell))
   expect caution_lines.count(line => line == assumed_floors_line)
     == if has_brackets { 1 } else { 0 }
   expect not has_brackets or caution_lines[0] == assumed_floors_line
@@ -108,13 +104,10 @@ test "in the longest chain, every floor below a weak link is in brackets, and no
     Stage { capacity: 1000.0, knee: 65.0, conductance, floor: 20.0, start: 295.0 }
   })
 
-  lines = report_on(exact_text(stages, 2 * hour)).lines().map(line => "{line}")
-  for i, line in lines[4..12] {
-    cell = line.words().list()[6]
-    expect (cell.starts_with("(") and cell.ends_with(")")) == (i >= weak)
-  }
-
-  expect lines.has(assumed_floors_line) == (weak < 8)
+  printed = report_on(exact_text(stages, 2 * hour))
+  expect column(printed, "floor").map(cell => is_bracketed(cell))
+    == List.filled_by(8, i => i >= weak)
+  expect printed.lines().has(assumed_floors_line) == (weak < 8)
 }
 
 test "a stage below the plate may be held up too, but not if its own floor is assumed" {
@@ -135,7 +128,7 @@ test "a floor that loses its brackets below 10 K is really fitted" {
   // The log ends with the stage at about 9 K, and still falling.
   stages = [Stage { capacity: 4000.0, knee: 1.0, conductance: 2.0, floor: 5.0, start: 295.0 }]
   printed = report_on(exact_text(stages, 8700))
-  expect printed.lines()[4].words().list()[6] == "5.000"
+  expect column(printed, "floor") == ["5.000"]
 }
 
 const assumed_starts_line = "Caution: starts in brackets are assumed. If one is wrong, so are the other values and any forecast."
@@ -147,11 +140,8 @@ test "a start that the first row lacks is in brackets, with its caution after th
     if stage == late and kelvin > below { 0.0 } else { kelvin + rng.normal() }
   }))
 
-  for i, line in printed.lines()[5..8] {
-    cell = line.words().list()[5]
-    expect (cell.starts_with("(") and cell.ends_with(")")) == (i == late)
-  }
-
+  expect column(printed, "start").map(cell => is_bracketed(cell))
+    == List.filled_by(3, i => i == late)
   expect printed.contains(
     "\n{assumed_floors_line}\n{assumed_starts_line}\nCaution: values marked ~"
   )
