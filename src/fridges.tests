@@ -42,6 +42,11 @@ pub fn drawn_fridge(edit rng: random.Rng) -> List<Stage<F64>> {
   stages
 }
 
+// Its floors are the assumed ones, so they're no excuse for a wrong value.
+pub fn usual_fridge(edit rng: random.Rng) -> List<Stage<F64>> {
+  drawn_fridge(edit rng).map(stage => Stage { ..stage, floor: 3.0 })
+}
+
 pub fn seconds_to_floors(stages: [Stage<F64>]) -> Size {
   lowest = stages.size - 1
   steps = plain_chain.cool_to_floors(stages)
@@ -88,6 +93,17 @@ pub fn noisy_text(
 
 pub fn exact_log(stages: [Stage<F64>], seconds: Size) -> Log {
   parser.parse(exact_text(stages, seconds))
+}
+
+// Each stage falls exponentially by itself, which no chain does.
+pub fn unchained_log(floor: F64, hours: Size) -> Log {
+  var text = "time,plate,still,mixing\n"
+  for minute in 0..=hours * 60 by 5 {
+    kelvin = [30.0, 40.0, 50.0].map(lag => "{floor + (295.0 - floor) * (-F64(minute) / lag).exp()}")
+    text += "{minute / 60}:{minute % 60}:0,{kelvin.join(",")}\n"
+  }
+
+  parser.parse(text)
 }
 
 pub fn all_fitted(log: Log) -> SplitLog { log.split_after(timestamp.latest) }

@@ -1,18 +1,9 @@
 import random
 import server/scenarios { CommandResult, run_command }
-import ./chain { Stage }
+import ./command { expect_report, refusal, run_file, with_tool }
 import ./fridges { drawn_fridge, exact_text, hour, noisy_text, seconds_to_floors, small_fridge }
 import ./plain_chain { step_seconds }
-import ./printed { column, printed_stages }
-
-fn with_tool(scene: fn()) {
-  whole_run = exact_text(small_fridge(), 8 * hour)
-  scenarios.run(main, autostart: false, files: [("run.csv", whole_run)], scene)
-}
-
-fn refusal(exit_code: u8, message: Str) -> CommandResult {
-  CommandResult { exit_code, stderr: "cooldown: {message}\n" }
-}
+import ./printed { printed_stages }
 
 const whole_report = """
   Fitted 97 rows, from 0:00:00 to 8:00:00.
@@ -47,29 +38,6 @@ test "a clock that starts at 100 hours moves the times, and nothing else" with s
   })
 }
 
-// Each NAME.csv is a log, and NAME.txt is its report, unless it's refused.
-const runs = embed "../test/runs/"
-
-fn run_file(name: Str) -> Text {
-  (_, contents) = runs.first_where(file => file.0 == name) else panic("no such file")
-  contents.utf8_lossy()
-}
-
-fn expect_report(name: Str, options: Str = "") {
-  scenarios.run(main, autostart: false, files: [("run.csv", run_file("{name}.csv"))], () => {
-    expect run_command("{options} run.csv") == CommandResult { stdout: run_file("{name}.txt") }
-  })
-}
-
-test "a stalled run gets its floors, its values and no condensing time" with scenarios {
-  expect_report(each("stall-45", "stall-140", "stall-160", "stall-220"))
-}
-
-test "a long run that has only just stalled gets its floors and no condensing time" with scenarios {
-  set_time_limit(120s)
-  expect_report("stall-15")
-}
-
 test "a healthy run from another simulation gets its values and its time" with scenarios {
   expect_report("healthy")
 }
@@ -96,22 +64,6 @@ test "each stage that's still warm and cooling has its floor in brackets" with s
   expect_report(each("first-hour", "cold-plate-only"))
 }
 
-test "a stall that may only be a drain gets a caution that names the lowest stage" with scenarios {
-  expect_report(each("drain-two-stages", "drain-three-stages"))
-}
-
-test "a drain that doesn't look like a stall gets its time, and no such caution" with scenarios {
-  expect_report("drain-with-time")
-}
-
-test "a burst of rows at the end of a healthy log doesn't look like a stall" with scenarios {
-  expect_report("faster-at-end")
-}
-
-test "a stall is seen after the logging has slowed down" with scenarios {
-  expect_report("slower-at-end")
-}
-
 test "a log whose plate hasn't cooled is refused" with scenarios {
   input = run_file(each("stall-290.csv", "already-stalled.csv"))
   with_tool(() => {
@@ -119,20 +71,6 @@ test "a log whose plate hasn't cooled is refused" with scenarios {
       1,
       "the plate's average over the last fifth of the log's time isn't more than 2% below its first reading, so there's no cooldown to fit",
     )
-  })
-}
-
-test "a plate that has cooled just enough gets its floor and no condensing time" with scenarios {
-  expect_report("stall-288")
-}
-
-test "a forecast that a heat leak will spoil is shown to rest on assumed floors" with scenarios {
-  stages = small_fridge().map(stage => Stage { ..stage, floor: 12.0, start: 295.0 })
-  input = exact_text(stages, 3 * hour)
-  with_tool(() => {
-    printed = run_command("", input: input).stdout
-    expect column(printed, "floor") == ["(3.000)", "(3.000)", "(3.000)"]
-    expect printed.count("Caution: floors in brackets are assumed.") == 1
   })
 }
 
@@ -339,10 +277,6 @@ test "a marker isn't a temperature, even if it looks like one" with scenarios {
   expect_report("marker-9999", "--missing 9999")
 }
 
-test "a stall is seen though the plate's last readings are missing" with scenarios {
-  expect_report("marker-ovl", each("--missing OVL", "--missing OVL --missing --- --missing -1"))
-}
-
 test "--until leaves out the rows after condensing" with scenarios {
   expect_report("condensed", "--until 36:00:00")
 }
@@ -421,11 +355,6 @@ test "a warm mixing chamber after --until holds the time back, or leaves none" w
   expect_report(each("mixing-cold-late", "mixing-ends-warm"), "--until 2:00:00")
 }
 
-test "a plate that stalls after --until gets no condensing time" with scenarios {
-  set_time_limit(120s)
-  expect_report("stall-after-until", "--until 12:00:00")
-}
-
 test "whatever follows --until, the fit is that of the log cut by hand" (seed: u8) with scenarios {
   set_time_limit(120s)
   var rng = random.new(seed)
@@ -472,10 +401,6 @@ test "a spreadsheet's export is read from standard input" with scenarios {
 
 test "each --missing adds a marker" with scenarios {
   expect_report("two-markers", "--stages plate,still,mixing --missing OVL --missing -1")
-}
-
-test "a mixing chamber that stalls above 10 K leaves no condensing time" with scenarios {
-  expect_report("mixing-stall")
 }
 
 test "a backwards row is named even if a quoted cell takes in a later row" with scenarios {
