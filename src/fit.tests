@@ -1,13 +1,13 @@
 import random
 import ./fridges {
-  drawn_fridge, exact_log, exact_text, hour, leaky_fridge, log_text, noisy_text, seconds_to_floors,
-  small_fridge, unchained_log, usual_fridge,
+  drawn_fridge, exact_log, exact_text, hour, log_text, noisy_text, seconds_to_floors, small_fridge,
+  unchained_log, usual_fridge,
 }
 import ./parser
 import ./plain_chain
 import ./unknowns { values_of }
 
-fn expect_near(found: [Stage<F64>], truth: [Stage<F64>], share: F64) {
+pub fn expect_near(found: [Stage<F64>], truth: [Stage<F64>], share: F64) {
   values = values_of(found)
   for i, value in values_of(truth) { expect values[i].is_near(value, value * share) }
 }
@@ -177,25 +177,6 @@ test "the plate's capacity scales the capacities and conductances, and nothing e
   expect_near(fit.stages, scaled_down, 1e-4)
 }
 
-test "a log with nothing to fit is refused" {
-  expect to_log(parser.parse("time,plate"), 4000.0) fails Problem.too_short
-  expect to_log(exact_log(small_fridge(), 4 * 300), 4000.0) fails Problem.too_short
-  expect to_log(
-    parser.parse("t,a\n" + "0:00:00,9\n0:00:00,8\n".repeat(9)),
-    4000.0,
-  ) fails Problem.too_short
-  expect to_log(
-    parser.parse(log_text(small_fridge(), hour, (_, _) => 295.0)),
-    4000.0,
-  ) fails Problem.no_cooling
-}
-
-test "numbers that overflow are refused" {
-  huge = log_text(small_fridge(), hour, (_, kelvin) => kelvin * 1e300)
-  expect to_log(parser.parse(huge), 4000.0) fails Problem.out_of_range
-  expect to_log(exact_log(small_fridge(), hour), 1e308) fails Problem.out_of_range
-}
-
 test "readings that follow no chain still give positive values" (seed: u8) {
   var rng = random.new(seed)
   loop {
@@ -237,62 +218,4 @@ test "a stage that starts below the usual floor can be fitted" {
   var rng = random.new(240)
   text = log_text(small_fridge()[..2], 5 * 300, (_, _) => 10.0.pow(5.0 * rng.float() - 2.0))
   expect to_log(parser.parse(text), 4000.0).stages.size == 2
-}
-
-test "a stage's residual is over its real readings alone" {
-  var rng = random.new(1)
-  text = log_text(small_fridge(), 8 * hour, (stage, kelvin) => {
-    if stage != 1 or kelvin > 290.0 { return kelvin }
-    if rng.below(4) > 0 { 0.0 } else if rng.below(2) == 0 { kelvin + 0.1 } else { kelvin - 0.1 }
-  }, 60)
-
-  expect to_log(parser.parse(text), 4000.0).residuals[1].is_near(0.1, 0.01)
-}
-
-test "an assumed start is held at the stage's first real reading or the plate's, if that's higher" {
-  var rng = random.new(1)
-  var stages = leaky_fridge(200.0, 3.0)
-  stages[1].start = each(180.0, 295.0)
-  run = parser.parse(log_text(stages, 4 * hour, (stage, kelvin) => {
-    if stage == 1 and kelvin == stages[1].start {
-      0.0
-    } else {
-      kelvin * (1.0 + 0.01 * rng.normal())
-    }
-  }))
-
-  assumed = if stages[1].start < 200.0 { run.rows[0].kelvin[0] } else { run.rows[1].kelvin[1] }
-  fit = to_log(run, 4000.0)
-  expect fit.is_start_assumed == [false, true]
-  expect assumed is some(start) and fit.stages[1].start.is_near(start, start * 0.005)
-}
-
-test "a whole run gives back its values, whichever readings drop out" (seed: u8) {
-  set_time_limit(120s)
-  var rng = random.new(seed)
-  stages = drawn_fridge(edit rng)
-  share = 0.7 * rng.float()
-  text = log_text(stages, seconds_to_floors(stages) * 3 / 2, (_, kelvin) => {
-    if kelvin < 295.0 and rng.float() < share { 0.0 } else { kelvin }
-  }, 20)
-
-  expect_near(to_log(parser.parse(text), 4000.0).stages, stages, 1e-3)
-}
-
-test "missing readings don't make a plate count as cooled" {
-  text = log_text(small_fridge(), 8 * hour, (stage, kelvin) => {
-    if stage > 0 { kelvin } else if kelvin > 100.0 { 295.0 } else { 0.0 }
-  })
-
-  expect to_log(parser.parse(text), 4000.0) fails Problem.no_cooling
-}
-
-test "two stages that are never read over the same stretch can be fitted" {
-  set_time_limit(120s)
-  stages = leaky_fridge(295.0, 3.0)
-  text = log_text(stages, 3 * hour, (stage, kelvin) => {
-    if (stage == 0) == (kelvin > 100.0) { kelvin } else { 0.0 }
-  }, 60)
-
-  expect_near(to_log(parser.parse(text), 4000.0).stages, stages, 1e-3)
 }

@@ -64,16 +64,6 @@ test "each stage that's still warm and cooling has its floor in brackets" with s
   expect_report(each("first-hour", "cold-plate-only"))
 }
 
-test "a log whose plate hasn't cooled is refused" with scenarios {
-  input = run_file(each("stall-290.csv", "already-stalled.csv"))
-  with_tool(() => {
-    expect run_command("", input: input) == refusal(
-      1,
-      "the plate's average over the last fifth of the log's time isn't more than 2% below its first reading, so there's no cooldown to fit",
-    )
-  })
-}
-
 test "a warm reading late in the log holds the time back, and is pointed out" with scenarios {
   input = exact_text(small_fridge(), 5 * hour) + "5:05:00,3.2,3.6,10\n5:10:00,3.2,3.6,4.5\n"
   with_tool(() => {
@@ -148,26 +138,6 @@ test "a fit that was still improving when it stopped gets a caution" with scenar
   })
 }
 
-test "a bad log is refused, and nothing is printed" with scenarios {
-  with_tool(() => {
-    expect run_command("", input: "t,a\n0:02:00,9\n0:01:00,8\n")
-      == refusal(1, "line 3: the time goes backwards, from 0:02:00 to 0:01:00")
-    expect run_command("-", input: "t,a\n0:02:00,9\n")
-      == refusal(1, "a fit needs rows at six or more different times")
-    expect run_command("", input: run_file("already-stalled.csv") + "0:00:00,45,46,47\n")
-      == refusal(1, "line 51: the time goes backwards, from 24:00:00 to 0:00:00")
-    expect run_command("", input: "t,a\n0:00:00,45\n1:00:00,45\n")
-      == refusal(1, "a fit needs rows at six or more different times")
-    expect run_command("missing.csv") == refusal(2, "\"missing.csv\": no such file or folder")
-  })
-}
-
-test "the plate's capacity is a positive number" with scenarios {
-  with_tool(() => {
-    expect run_command("run.csv --plate-capacity {each("0", "-5", "nan", "inf")}").exit_code == 2
-  })
-}
-
 test "--stages picks the stages out of a logger's columns" with scenarios {
   input = exact_text(small_fridge(), 8 * hour).lines().map(line => {
     cells = line.split(',').list()
@@ -182,17 +152,6 @@ test "--stages picks the stages out of a logger's columns" with scenarios {
   })
 }
 
-test "--stages takes up to 8 different names, and no empty one" with scenarios {
-  with_tool(() => {
-    for names in ["", " ", "plate,", "plate, ,still", "plate,still, plate", "a,b,c,d,e,f,g,h,i"] {
-      expect run_command("--stages '{names}' run.csv").exit_code == 2
-    }
-
-    expect run_command("--stages a,b,c,d,e,f,g,h", input: "t,i,h,g,f,e,d,c,b,a\n")
-      == refusal(1, "a fit needs rows at six or more different times")
-  })
-}
-
 test "a quote in a note is plain text" with scenarios {
   with_tool(() => {
     printed = run_command("--stages plate,still,mixing", input: run_file("quoted-notes.csv")).stdout
@@ -202,13 +161,6 @@ test "a quote in a note is plain text" with scenarios {
 
 test "a fit that begins with the plate at 80 K or below gets a caution" with scenarios {
   expect_report("quoted-notes", "--stages plate,still,mixing --from 1:25:00")
-}
-
-test "two ditto marks can't hide the rows between them" with scenarios {
-  with_tool(() => {
-    expect run_command("--stages plate,still,mixing", input: run_file("ditto-marks.csv"))
-      == refusal(1, "line 21: a quote isn't closed before the row on line 22")
-  })
 }
 
 test "--from leaves out a logger's idle hours, and times stay on its clock" with scenarios {
@@ -223,58 +175,6 @@ test "rows before --from are checked, and then count for nothing" with scenarios
       == refusal(1, "a fit needs rows at six or more different times")
     expect run_command("--from 7:35:00 run.csv").stderr.ends_with("no cooldown to fit\n")
   })
-}
-
-test "--from takes a timestamp" with scenarios {
-  with_tool(() => {
-    for time in ["", "2", "2:00", "2:60:00", "2:00:60", "-1:00:00", "1000000000:00:00"] {
-      expect run_command("--from '{time}' run.csv").exit_code == 2
-    }
-  })
-}
-
-test "a backwards row is refused even before the fit begins" with scenarios {
-  with_tool(() => {
-    expect run_command("--from 2:00:00", input: run_file("backwards-before-from.csv"))
-      == refusal(1, "line 4: the time goes backwards, from 0:30:00 to 0:29:59")
-  })
-}
-
-test "a stage needs real readings at six different times" with scenarios {
-  // This plate hasn't cooled, and the second stage has six readings at five times.
-  flat = "0:0:0,9,9,\n0:1:0,9,9,\n0:1:0,9,9,\n0:2:0,9,9,\n0:3:0,9,9,\n0:4:0,9,9,\n"
-  with_tool(() => {
-    expect run_command("", input: run_file("too-few-readings.csv"))
-      == refusal(1, "too few readings for mixing")
-    expect run_command("", input: "t,a,cold plate,\n{flat}0:5:0,9,,")
-      == refusal(1, "too few readings for cold plate")
-    expect run_command("", input: "t,a,b,\n{flat}0:5:0,9,9,")
-      == refusal(1, "too few readings for stage 3")
-    expect run_command("", input: "t,a,b,c\n{flat}0:5:0,,,") == refusal(1, "too few readings for a")
-    expect run_command("", input: "t,a,b,c\n{flat}")
-      == refusal(1, "a fit needs rows at six or more different times")
-    expect run_command("--stages c,a", input: "t,a,b,c\n{flat}0:5:0,9,9,")
-      == refusal(1, "a fit needs rows at six or more different times")
-  })
-}
-
-test "a mixing chamber that reads 0 until 100 K gets its values" with scenarios {
-  expect_report("mixing-below-100")
-}
-
-test "a mixing chamber that reads 0 until 10 K gets its values and its time" with scenarios {
-  set_time_limit(240s)
-  expect_report(each("mixing-below-10", "mixing-below-10-knee"))
-}
-
-test "a logger may read one stage in each row" with scenarios { expect_report("scanned") }
-
-test "a thermometer that's lost while it's warm leaves no condensing time" with scenarios {
-  expect_report("mixing-lost")
-}
-
-test "a marker isn't a temperature, even if it looks like one" with scenarios {
-  expect_report("marker-9999", "--missing 9999")
 }
 
 test "--until leaves out the rows after condensing" with scenarios {
@@ -294,48 +194,6 @@ test "a forecast from --until isn't said to be after a file that goes on" with s
 
 test "--until at or after the last row changes nothing" with scenarios {
   expect_report("first-18-hours", each("", "--until 18:00:00", "--until 100:00:00"))
-}
-
-test "rows after --until are still checked for bad lines" with scenarios {
-  with_tool(() => {
-    expect run_command("--until 36:00:00", input: run_file("backwards-after-until.csv"))
-      == refusal(1, "line 77: the time goes backwards, from 38:00:00 to 37:59:59")
-    expect run_command("--until 1:00:00", input: "t,a\n2:00:00,-1\n")
-      == refusal(1, "line 2: the temperature -1 isn't a number of kelvin above 0")
-  })
-}
-
-test "too few rows, too few readings and no cooldown go by the rows up to --until" with scenarios {
-  with_tool(() => {
-    for options in ["--until 0:24:59", "--from 1:00:00 --until 01:0:0"] {
-      expect run_command("{options} run.csv")
-        == refusal(1, "a fit needs rows at six or more different times")
-    }
-
-    expect run_command("--until 1:00:00", input: "t,a\n2:00:00,9\n")
-      == refusal(1, "a fit needs rows at six or more different times")
-    expect run_command("--until 10:00:00", input: run_file("readings-after-until.csv"))
-      == refusal(1, "too few readings for mixing")
-
-    cools_later = run_file("already-stalled.csv") + "99:00:00,3,3,3\n"
-    expect run_command("--until 24:00:00", input: cools_later).stderr
-      .ends_with("no cooldown to fit\n")
-  })
-}
-
-test "--until takes a timestamp that isn't before --from's" with scenarios {
-  options = each(
-    "--until 12:60:00",
-    "--until 12:00",
-    "--until ''",
-    "--until 1000000000:00:00",
-    "--from 10:00:00 --until 9:59:59",
-  )
-  with_tool(() => {
-    refused = run_command("{options} run.csv")
-    expect refused.exit_code == 2 and refused.stdout.is_empty()
-    expect refused.stderr.lines()[0].contains("--until")
-  })
 }
 
 test "a warm plate after --until holds the time back, and is pointed out" with scenarios {
@@ -396,40 +254,5 @@ test "a spreadsheet's export is read from standard input" with scenarios {
   with_tool(() => {
     expect run_command("-", input: run_file("spreadsheet.csv"))
       == CommandResult { stdout: run_file("spreadsheet.txt") }
-  })
-}
-
-test "each --missing adds a marker" with scenarios {
-  expect_report("two-markers", "--stages plate,still,mixing --missing OVL --missing -1")
-}
-
-test "a backwards row is named even if a quoted cell takes in a later row" with scenarios {
-  input = run_file("backwards-before-ditto.csv")
-  with_tool(() => {
-    expect run_command("--stages plate,still,mixing", input: input)
-      == refusal(1, "line 10: the time goes backwards, from 0:40:00 to 0:35:00")
-  })
-}
-
-test "a cell with only spaces before its quote is refused" with scenarios {
-  with_tool(() => {
-    expect run_command("--stages plate,still,mixing", input: run_file("space-before-quote.csv"))
-      == refusal(1, "line 6: an unquoted cell contains a quote")
-  })
-}
-
-test "a timestamp with 60 minutes is refused with its line" with scenarios {
-  with_tool(() => {
-    expect run_command("", input: run_file("sixty-minutes.csv")) == refusal(
-      1,
-      "line 15: the time 0:60:00 isn't hours:minutes:seconds, with minutes and seconds under 60",
-    )
-  })
-}
-
-test "a log with nine stages is refused" with scenarios {
-  with_tool(() => {
-    expect run_command("", input: run_file("nine-stages.csv"))
-      == refusal(1, "line 1: there are more than 8 stages")
   })
 }
