@@ -12,11 +12,22 @@ pub fn expect_near(found: [Stage<F64>], truth: [Stage<F64>], share: F64) {
   for i, value in values_of(truth) { expect values[i].is_near(value, value * share) }
 }
 
+// ## A whole run gives its values
+
 test "an exact log gives back the fridge's values" {
   fit = to_log(exact_log(small_fridge(), 8 * hour), 4000.0)
   expect fit.has_converged
   expect_near(fit.stages, small_fridge(), 1e-4)
   expect fit.residuals.all(residual => residual < 1e-3)
+}
+
+test "the plate's capacity scales the capacities and conductances, and nothing else" {
+  fit = to_log(exact_log(small_fridge(), 8 * hour), 40.0)
+  scaled_down = small_fridge().map(stage => {
+    Stage { ..stage, capacity: stage.capacity / 100.0, conductance: stage.conductance / 100.0 }
+  })
+
+  expect_near(fit.stages, scaled_down, 1e-4)
 }
 
 // The log goes on for up to half as long again after the fridge is cold.
@@ -56,6 +67,8 @@ test "a short, noisy run gets its values even if a wrong knee balances its heat 
   expect_noisy_run_near_or_marked(each(16, 19, 140), 60)
 }
 
+// ## A shorter log gives each value, or marks it
+
 // Each capacity, knee and conductance is within a factor of `ratio` of the truth, or gets a ~.
 fn expect_within_or_marked(text: Str, truth: [Stage<F64>], ratio: F64) {
   fit = to_log(parser.parse(text), 4000.0)
@@ -80,6 +93,37 @@ test "while a slow stage drains into the plate, each value is found or marked" {
   expect_within_or_marked(exact_text(stages, 6 * hour), stages, 1.25)
 }
 
+// A knee of 134 K on the plate, with 2.7 times the values below it, follows this log as well.
+test "in a run's first 40 minutes, each value is found or marked" {
+  stages = [
+    Stage { capacity: 4000.0, knee: 64.0, conductance: 0.35, floor: 3.0, start: 295.0 },
+    Stage { capacity: 1800.0, knee: 77.0, conductance: 0.077, floor: 3.0, start: 295.0 },
+    Stage { capacity: 800.0, knee: 86.0, conductance: 0.089, floor: 3.0, start: 295.0 },
+  ]
+
+  text = log_text(stages, 40 * 60, (_, kelvin) => (kelvin * 1000.0).round() / 1000.0, 60)
+  expect_within_or_marked(text, stages, 1.25)
+}
+
+test "in a log of six noisy rows, each value is found or marked" {
+  stages = [
+    Stage { capacity: 4000.0, knee: 92.0, conductance: 0.21, floor: 3.0, start: 295.0 },
+    Stage { capacity: 3400.0, knee: 82.0, conductance: 0.35, floor: 3.0, start: 295.0 },
+    Stage { capacity: 2000.0, knee: 75.0, conductance: 0.26, floor: 3.0, start: 295.0 },
+  ]
+
+  text = """
+    time,plate,still,mixing
+    0:00:00,296.4,295.2,295.5
+    0:01:00,293.8,294.4,294.7
+    0:02:00,292.6,294.7,295.7
+    0:03:00,291.8,295.1,294.5
+    0:04:00,290.5,294.2,295.0
+    0:05:00,290.3,292.8,294.8
+    """
+  expect_within_or_marked(text, stages, 1.25)
+}
+
 // A ~ goes by one standard deviation, so noise can leave an unmarked value over 25% out. It mustn't
 // be twice or half the truth. A log that would be refused goes on until its plate has cooled.
 fn expect_far_values_marked(stages: [Stage<F64>], minutes: Int, noise: F64, edit rng: random.Rng) {
@@ -102,18 +146,6 @@ test "whichever link is slow, a value that's far out is marked" (seed: u8) {
   expect_far_values_marked(stages, rng.between(90, 240), 0.002, edit rng)
 }
 
-// A knee of 134 K on the plate, with 2.7 times the values below it, follows this log as well.
-test "in a run's first 40 minutes, each value is found or marked" {
-  stages = [
-    Stage { capacity: 4000.0, knee: 64.0, conductance: 0.35, floor: 3.0, start: 295.0 },
-    Stage { capacity: 1800.0, knee: 77.0, conductance: 0.077, floor: 3.0, start: 295.0 },
-    Stage { capacity: 800.0, knee: 86.0, conductance: 0.089, floor: 3.0, start: 295.0 },
-  ]
-
-  text = log_text(stages, 40 * 60, (_, kelvin) => (kelvin * 1000.0).round() / 1000.0, 60)
-  expect_within_or_marked(text, stages, 1.25)
-}
-
 // A fridge of real size, which takes a day or so to get cold.
 fn slow_fridge(edit rng: random.Rng) -> List<Stage<F64>> {
   usual_fridge(edit rng).map(stage => {
@@ -128,31 +160,14 @@ test "in any fridge's first hours, a value that's far out is marked" (seed: u8) 
   expect_far_values_marked(slow_fridge(edit rng), minutes, 0.0002, edit rng)
 }
 
-test "in a log of six noisy rows, each value is found or marked" {
-  stages = [
-    Stage { capacity: 4000.0, knee: 92.0, conductance: 0.21, floor: 3.0, start: 295.0 },
-    Stage { capacity: 3400.0, knee: 82.0, conductance: 0.35, floor: 3.0, start: 295.0 },
-    Stage { capacity: 2000.0, knee: 75.0, conductance: 0.26, floor: 3.0, start: 295.0 },
-  ]
-
-  text = """
-    time,plate,still,mixing
-    0:00:00,296.4,295.2,295.5
-    0:01:00,293.8,294.4,294.7
-    0:02:00,292.6,294.7,295.7
-    0:03:00,291.8,295.1,294.5
-    0:04:00,290.5,294.2,295.0
-    0:05:00,290.3,292.8,294.8
-    """
-  expect_within_or_marked(text, stages, 1.25)
-}
-
 test "in any fridge's first minutes, a value that's far out is marked" (seed: u8) {
   set_time_limit(120s)
   var rng = random.new(seed)
   minutes = rng.between(5, 15)
   expect_far_values_marked(slow_fridge(edit rng), minutes, 0.002, edit rng)
 }
+
+// ## Residuals, and logs that are unlike the chain
 
 test "a noisy thermometer shows in its own stage's residual" {
   noise = each(0.3, 0.03)
@@ -166,25 +181,6 @@ test "a noisy thermometer shows in its own stage's residual" {
   expect_near(fit.stages, small_fridge(), noise / 3.0)
   expect fit.residuals[1].is_near(noise, noise / 6.0)
   expect fit.residuals[0] < 0.02 and fit.residuals[2] < 0.02
-}
-
-test "the plate's capacity scales the capacities and conductances, and nothing else" {
-  fit = to_log(exact_log(small_fridge(), 8 * hour), 40.0)
-  scaled_down = small_fridge().map(stage => {
-    Stage { ..stage, capacity: stage.capacity / 100.0, conductance: stage.conductance / 100.0 }
-  })
-
-  expect_near(fit.stages, scaled_down, 1e-4)
-}
-
-test "readings that follow no chain still give positive values" (seed: u8) {
-  var rng = random.new(seed)
-  loop {
-    text = log_text(small_fridge()[..2], 5 * 300, (_, _) => 10.0.pow(5.0 * rng.float() - 2.0))
-    fit = to_log(parser.parse(text), 4000.0) catch Problem.no_cooling { continue }
-    expect values_of(fit.stages).all(value => value > 0.0 and value.is_finite())
-    return
-  }
 }
 
 test "the residuals are how far the fitted values leave each stage from its log" {
@@ -211,6 +207,16 @@ test "a poor fit keeps each floor where the log levels off" {
   fit = to_log(unchained_log(floor, 10), 4000.0)
   expect fit.residuals.any(residual => residual > 2.0)
   expect fit.stages.all(stage => stage.floor.is_near(floor, floor * 0.05))
+}
+
+test "readings that follow no chain still give positive values" (seed: u8) {
+  var rng = random.new(seed)
+  loop {
+    text = log_text(small_fridge()[..2], 5 * 300, (_, _) => 10.0.pow(5.0 * rng.float() - 2.0))
+    fit = to_log(parser.parse(text), 4000.0) catch Problem.no_cooling { continue }
+    expect values_of(fit.stages).all(value => value > 0.0 and value.is_finite())
+    return
+  }
 }
 
 // Here the still starts at 0.08 K and ends warm, while the plate ends at 0.12 K.
