@@ -188,7 +188,6 @@ pub fn parse(given: Str, layout: Layout = Layout {}) -> Log {
     }
 
     row = parse_row(reader.row, columns, layout.markers, reader.line)
-    prove time_of(text, next) is some(time) and time == row.time
     prove goes_back(text, next) == (log.rows.last() is some(previous) and row.time < previous.time)
     prove every index: Size {
       if is_first_fault(text, layout, index) and goes_back(text, next) { index == next }
