@@ -138,7 +138,7 @@ spec fn starts_on(text: Str, index: Int, line: Int) -> Bool {
 }
 
 pub fn parse(given: Str, layout: Layout = Layout {}) -> Log {
-  spec text = strict_csv(given)
+  spec text = strict_csv(given)  // The claims are about the records of this, on the same lines.
 
   // An accepted log has a row for every record after the header, at exactly that record's time.
   claim if succeeds {
